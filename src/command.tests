@@ -1,0 +1,20 @@
+expect parse("join Hesper Ann") == :join("hesper", "ann")
+expect parse("  SAY  Ease  off, José! ") == :say("Ease  off, José!")
+expect parse(" ") is none
+expect parse("dance") fails :unknown_command
+expect parse("join hesper") fails :usage("join SHIP NAME")
+expect parse("say") fails :usage("say MESSAGE")
+
+test "a name can't be long or pass for a message" {
+  expect parse("join hesper {"a".repeat(20)}") is some(:join(_, _))
+  expect parse("join hesper {each("a".repeat(21), "ann:", "[radio]", "é")}") fails :bad_name
+}
+
+test "a line can't carry control characters to another player's terminal" {
+  expect parse("say a{each("\r", "\u{1b}[2J", "\u{9b}", "\u{202e}")}b") fails :unprintable
+  expect parse([u8(0xff)]) fails :unprintable
+}
+
+test "any bytes give a command or a refusal" (line: List<u8>) {
+  _ = parse(line) catch _ { none }
+}

@@ -1,0 +1,26 @@
+// Why a line from a player was turned down. A refusal changes nothing, and only its sender sees it.
+
+pub type Refusal =
+  | unknown_command
+  | usage(Text)
+  | unprintable
+  | bad_name
+  | not_aboard
+  | already_aboard
+  | name_taken
+  | crew_full
+
+pub fn Refusal.line(self) -> Text {
+  reason: Text = match self {
+    :unknown_command => "that isn't a command. Type help for the list."
+    :usage(form) => "type it as: {form}"
+    :unprintable => "a line has to be plain UTF-8 text, with no control characters."
+    :bad_name => "a name is 1 to 20 letters, digits or dashes."
+    :not_aboard => "join a ship first: join SHIP NAME"
+    :already_aboard => "you've already joined a ship."
+    :name_taken => "that ship already has a captain of that name."
+    :crew_full => "that ship already has five captains."
+  }
+
+  "No: {reason}\n"
+}

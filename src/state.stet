@@ -1,0 +1,94 @@
+// The state that all connections share: the crews, and what each client has yet to be sent. A
+// change runs on a draft, so if it's refused or panics, the state stays as it was.
+import shared_state { SharedState, Table, Tx, Visitor }
+import tasks
+import ./command { Command, Name }
+import ./crew { ClientId, Crew, Notice }
+import ./help
+import ./refusal { Refusal }
+
+const max_backlog = 64 << 10  // A client that's further behind than this is disconnected.
+
+// Derive a client's own key from this one, by its id.
+pub const output_added = tasks.Notify.new()
+
+// What a client has yet to be sent. If `is_last` is set, its connection ends after that.
+pub data Outbox { text: Text = "", is_last: Bool = false }
+
+type Client { ship: Name? = none, outbox: Outbox = Outbox {} }
+
+pub shared port Shared = SharedState<State>
+
+pub type State {
+  crews: Table<Text, Crew> = Table(),
+  clients: Table<ClientId, Client> = Table(),
+  next_id: ClientId = 0,
+}
+
+fn State.visit_tables(edit self, edit visitor: Visitor) {
+  @crews.visit(edit visitor)
+  @clients.visit(edit visitor)
+}
+
+pub fn new() -> SharedState<State> { shared_state.new(State {}, State.visit_tables) }
+
+pub fn State.connect(edit self) -> ClientId {
+  id = @next_id
+  @next_id += 1
+  @clients.put(id, Client { outbox: Outbox { text: help.greeting } })
+  id
+}
+
+pub fn State.disconnect(edit self, edit tx: Tx, id: ClientId) {
+  ship = @clients.at(id).ship
+  @clients.remove(id)
+  name = ship else return
+  notices = @crews.at_to_edit(name).leave(id)
+  if @crews.at(name).is_deserted() { @crews.remove(name) }
+  @deliver(edit tx, notices)
+}
+
+pub fn State.run(edit self, edit tx: Tx, id: ClientId, command: Command) fails Refusal {
+  notices: List<Notice> = match command {
+    :join(ship, name) => @join(id, ship, name)
+    :say(message) => @crews.at(@ship_of(id)).say(id, message)
+    :help => [Notice { to: id, text: help.commands }]
+    :quit => return @dismiss(edit tx, id, "Fair winds.\n")
+  }
+
+  @deliver(edit tx, notices)
+}
+
+pub fn State.has_output(self, id: ClientId) -> Bool { @clients.at(id).outbox.text != "" }
+
+pub fn State.take_outbox(edit self, id: ClientId) -> Outbox {
+  edit outbox = @clients.at_to_edit(id).outbox
+  Outbox { text: replace(edit outbox.text, ""), is_last: outbox.is_last }
+}
+
+pub fn State.tell(edit self, edit tx: Tx, id: ClientId, text: Str) {
+  edit outbox = @clients.at_to_edit(id).outbox
+  if outbox.is_last { return }
+  outbox.is_last = outbox.text.size > max_backlog
+  outbox.text.add(if outbox.is_last { "You fell too far behind.\n" } else { text })
+  tx.wake_all(output_added.derive(id))
+}
+
+// Ends a client's connection, after some last words.
+fn State.dismiss(edit self, edit tx: Tx, id: ClientId, text: Str) {
+  @tell(edit tx, id, text)
+  @clients.at_to_edit(id).outbox.is_last = true
+}
+
+fn State.deliver(edit self, edit tx: Tx, notices: [Notice]) {
+  for notice in notices { @tell(edit tx, notice.to, notice.text) }
+}
+
+fn State.ship_of(self, id: ClientId) -> Name { @clients.at(id).ship else fail Refusal.not_aboard }
+
+fn State.join(edit self, id: ClientId, ship: Name, name: Name) -> List<Notice> {
+  if @clients.at(id).ship is not none { fail Refusal.already_aboard }
+  notices = @crews.get_or_insert(ship, Crew(ship)).join(id, name)
+  @clients.at_to_edit(id).ship = ship
+  notices
+}

@@ -1,0 +1,34 @@
+// Runs the built server on real sockets. PROGRAM is its path, and PORT is a free port.
+import exec
+import net
+import settings
+import unix
+
+// Reads until `marker` has arrived, and returns all that came.
+fn read_through(client: net.Conn, marker: Str) -> Text {
+  var bytes = List<u8>()
+  while not bytes.contains(marker) {
+    bytes.extend(client.next() else panic("the connection closed before: {marker}"))
+  }
+
+  bytes.utf8_lossy()
+}
+
+fn main() {
+  program = Env.get("PROGRAM") else panic("PROGRAM isn't set")
+  port = settings.port("PORT") else panic("PORT isn't set")
+  command = exec.any_program(program, ["--listen", "127.0.0.1:{port}"])
+  :started(server) = exec.start(command, exec.Start { output: :pipe, error: :inherit })
+    else panic("the server didn't start")
+  if Exec.stream(server, :output)?.next() is none { panic("the server didn't start") }
+
+  client = net.connect("127.0.0.1", port)
+  client.add("join hesper ann\n".bytes)
+  _ = read_through(client, "ann joins the hesper.")
+
+  // On Windows, :term is a kill.
+  stopped = exec.stop(server, :term, 10s)
+  if stopped is not :exited(0) and Process.system() is not :windows {
+    panic("the server didn't stop cleanly")
+  }
+}
