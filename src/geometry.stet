@@ -1,0 +1,89 @@
+// Points and rectangles in whole millimeters, with x to the east and y to the north.
+import math { tau }
+
+pub const meter = 1000
+
+// The length of a direction. It's also the size of a radian, so an angle times a distance, divided
+// by this, is the length of an arc.
+pub const unit = 100_000
+
+pub data Vector { x: Int = 0, y: Int = 0 }
+
+pub fn Vector.plus(self, other: Vector) -> Vector { Vector { x: @x + other.x, y: @y + other.y } }
+pub fn Vector.minus(self, other: Vector) -> Vector { Vector { x: @x - other.x, y: @y - other.y } }
+pub fn Vector.dot(self, other: Vector) -> Int { @x * other.x + @y * other.y }
+pub fn Vector.turned_left(self) -> Vector { Vector { x: -@y, y: @x } }
+pub fn Vector.reversed(self) -> Vector { Vector { x: -@x, y: -@y } }
+pub fn Vector.length(self) -> Int { @dot(self).isqrt() }
+
+// Rounds toward zero, so that no direction is favored.
+pub fn Vector.scaled(self, numerator: Int, denominator: Int) -> Vector {
+  Vector { x: @x * numerator / denominator, y: @y * numerator / denominator }
+}
+
+// Takes a vector from the frame whose x axis is `facing` into the world's.
+pub fn Vector.out_of_frame(self, facing: Vector) -> Vector {
+  facing.scaled(@x, 1).plus(facing.turned_left().scaled(@y, 1)).scaled(1, unit)
+}
+
+pub fn Vector.into_frame(self, facing: Vector) -> Vector {
+  Vector { x: @dot(facing), y: @dot(facing.turned_left()) }.scaled(1, unit)
+}
+
+pub fn meters(x: Int, y: Int) -> Vector { Vector { x: x * meter, y: y * meter } }
+
+// Angles run counterclockwise from east.
+pub fn direction(angle: Int) -> Vector {
+  radians = F64(angle) / F64(unit)
+  Vector { x: nearest(radians.cos() * F64(unit)), y: nearest(radians.sin() * F64(unit)) }
+}
+
+pub fn from_degrees(degrees: Int) -> Int { nearest(F64(degrees) / 360.0 * tau * F64(unit)) }
+pub fn to_degrees(angle: Int) -> F64 { F64(angle) / F64(unit) / tau * 360.0 }
+pub fn nearest(number: F64) -> Int { number.round().to_int() else panic("out of range") }
+
+// A rectangle at any angle, edges included. Its length lies along the direction `facing`.
+pub data Rect { center: Vector, facing: Vector, half_length: Size, half_width: Size }
+
+// The rectangle with these edges, which are in meters.
+pub fn upright(west: Int, south: Int, east: Int, north: Int) -> Rect {
+  Rect {
+    center: meters(west + east, south + north).scaled(1, 2),
+    facing: Vector { x: unit },
+    half_length: (east - west) * meter / 2,
+    half_width: (north - south) * meter / 2,
+  }
+}
+
+pub fn Rect.to_world(self, local: Vector) -> Vector { @center.plus(local.out_of_frame(@facing)) }
+pub fn Rect.to_local(self, point: Vector) -> Vector { point.minus(@center).into_frame(@facing) }
+
+pub fn Rect.contains(self, point: Vector) -> Bool {
+  local = @to_local(point)
+  local.x.abs() <= @half_length and local.y.abs() <= @half_width
+}
+
+pub fn Rect.corners(self) -> List<Vector> {
+  [(1, 1), (-1, 1), (-1, -1), (1, -1)].map(((along, across)) => {
+    @to_world(Vector { x: along * @half_length, y: across * @half_width })
+  })
+}
+
+// How far the rectangle reaches from its center along `axis`, in millimeters times `unit` squared.
+fn Rect.reach(self, axis: Vector) -> Int {
+  @half_length * @facing.dot(axis).abs() + @half_width * @facing.turned_left().dot(axis).abs()
+}
+
+// The space between the two rectangles' shadows on `axis`, at the scale of `reach`. It's negative
+// if the shadows overlap. Nothing here is rounded.
+pub fn Rect.gap(self, other: Rect, axis: Vector) -> Int {
+  other.center.minus(@center).dot(axis).abs() * unit - @reach(axis) - other.reach(axis)
+}
+
+// If two rectangles are apart, a line along one of their edges runs between them.
+pub fn Rect.is_apart_from(self, other: Rect) -> Bool {
+  @gap(other, @facing) > 0
+    or @gap(other, @facing.turned_left()) > 0
+    or @gap(other, other.facing) > 0
+    or @gap(other, other.facing.turned_left()) > 0
+}
