@@ -58,9 +58,16 @@ pub fn upright(west: Int, south: Int, east: Int, north: Int) -> Rect {
 pub fn Rect.to_world(self, local: Vector) -> Vector { @center.plus(local.out_of_frame(@facing)) }
 pub fn Rect.to_local(self, point: Vector) -> Vector { point.minus(@center).into_frame(@facing) }
 
-pub fn Rect.contains(self, point: Vector) -> Bool {
+// How far `point` is inside the nearest edge. It's negative for a point that's outside.
+pub fn Rect.depth(self, point: Vector) -> Int {
   local = @to_local(point)
-  local.x.abs() <= @half_length and local.y.abs() <= @half_width
+  min(@half_length - local.x.abs(), @half_width - local.y.abs())
+}
+
+pub fn Rect.contains(self, point: Vector) -> Bool { @depth(point) >= 0 }
+
+pub fn Rect.deepest(self, points: [Vector]) -> Vector {
+  points.max_by(point => @depth(point)) else panic("there are no points")
 }
 
 pub fn Rect.corners(self) -> List<Vector> {
@@ -86,4 +93,11 @@ pub fn Rect.is_apart_from(self, other: Rect) -> Bool {
     or @gap(other, @facing.turned_left()) > 0
     or @gap(other, other.facing) > 0
     or @gap(other, other.facing.turned_left()) > 0
+}
+
+// The outward direction of the edge that has the widest gap between it and `other`.
+pub fn Rect.best_axis(self, other: Rect) -> Vector {
+  across = @facing.turned_left()
+  axis = if @gap(other, @facing) >= @gap(other, across) { @facing } else { across }
+  if other.center.minus(@center).dot(axis) >= 0 { axis } else { axis.reversed() }
 }

@@ -1,0 +1,107 @@
+// How the ship moves: the tugs change her momentum at the start of a turn, she coasts through it in
+// small steps, and she bounces off any pier in her way.
+import ./geometry { Rect, Vector, direction, from_degrees, meter, meters, unit }
+import ./harbor { Harbor, Pier }
+import ./tug { Effort }
+
+const half_length = 40 * meter
+const half_beam = 10 * meter
+
+// Her moment of inertia divided by her mass, taking her for a uniform slab.
+const inertia = (half_length * half_length + half_beam * half_beam) / 3
+
+const speed_per_power = meter / 2
+const percent_of_slide_kept = 95
+const percent_of_swing_kept = 85
+const steps_per_turn = 50
+
+// Fenders always push back at least this fast, so that she can't stick to a pier.
+const fender_speed = meter / 10
+
+// `velocity` and `spin` are how much `position` and `heading` change in a turn.
+pub data Ship { position: Vector, heading: Int, velocity: Vector = Vector {}, spin: Int = 0 }
+
+// One touch of a pier. `point` is where, in the ship's own frame, and `speed` is how fast that
+// point was closing. `energy` is in speed squared, and is less for a blow that she can swing away
+// from.
+pub data Blow { pier: Text, point: Vector, speed: Size, energy: Size }
+
+pub fn entering(harbor: Harbor) -> Ship {
+  heading = from_degrees(90 - harbor.course)
+  Ship {
+    position: meters(harbor.entry_x, harbor.entry_y),
+    heading,
+    velocity: direction(heading).scaled(harbor.speed * meter, unit),
+  }
+}
+
+pub fn Ship.hull(self) -> Rect {
+  Rect { center: @position, facing: direction(@heading), half_length, half_width: half_beam }
+}
+
+// Moves her through one turn, and returns the blows that she took.
+pub fn Ship.sail(edit self, harbor: Harbor, effort: Effort) -> List<Blow> {
+  claim if harbor.is_open_water((old self).hull()) { harbor.is_open_water(@hull()) }
+
+  @accelerate(effort)
+  var blows = List<Blow>()
+  for _ in 0..steps_per_turn {
+    if @step(harbor) is some(blow) { blows.push(blow) }
+  }
+
+  is_wedged = blows.size == steps_per_turn
+  @velocity = if is_wedged { Vector {} } else { @velocity.scaled(percent_of_slide_kept, 100) }
+  @spin = if is_wedged { 0 } else { @spin * percent_of_swing_kept / 100 }
+  blows
+}
+
+fn Ship.accelerate(edit self, effort: Effort) {
+  claim if effort == Effort {} { self == old self }
+
+  gain = Vector { x: effort.ahead, y: effort.to_port }.scaled(speed_per_power, 1)
+  @velocity = @velocity.plus(gain.out_of_frame(direction(@heading)))
+  @spin += effort.swing * meter * speed_per_power * unit / inertia
+}
+
+// A step that would touch a pier isn't taken. She stays where she is, and bounces.
+fn Ship.step(edit self, harbor: Harbor) -> Blow? {
+  next = Ship {
+    ..self,
+    position: @position.plus(@velocity.scaled(1, steps_per_turn)),
+    heading: @heading + @spin / steps_per_turn,
+  }
+
+  if harbor.obstacle(next.hull()) is some(pier) { return @bounce(pier, next.hull()) }
+  self = next
+  none
+}
+
+// She comes off at a quarter of the speed at which she struck.
+fn Ship.bounce(edit self, pier: Pier, blocked_hull: Rect) -> Blow {
+  claim @position == old @position and @heading == old @heading
+
+  point = contact_point(blocked_hull, pier.rect)
+  normal = contact_normal(@hull(), pier.rect)
+  lever = point.out_of_frame(direction(@heading)).turned_left().dot(normal) / unit
+  speed = max(0, -(@velocity.dot(normal) + @spin * lever) / unit)
+  resistance = inertia + lever * lever
+  impulse = (speed + max(speed / 4, fender_speed)) * inertia / resistance
+  @velocity = @velocity.plus(normal.scaled(impulse, unit))
+  @spin += impulse * lever * unit / inertia
+  Blow { pier: pier.name, point, speed, energy: speed * inertia / resistance * speed }
+}
+
+// The corner, of hull or pier, that's deepest inside the other, in the ship's own frame.
+fn contact_point(hull: Rect, pier: Rect) -> Vector {
+  of_hull = pier.deepest(hull.corners())
+  of_pier = hull.deepest(pier.corners())
+  hull.to_local(if pier.depth(of_hull) >= hull.depth(of_pier) { of_hull } else { of_pier })
+}
+
+// The direction in which a pier pushes back a hull that's about to touch it. That's square to
+// whichever edge, of hull or pier, has the most water beyond it.
+fn contact_normal(hull: Rect, pier: Rect) -> Vector {
+  pier_axis = pier.best_axis(hull)
+  hull_axis = hull.best_axis(pier).reversed()
+  if pier.gap(hull, pier_axis) >= pier.gap(hull, hull_axis) { pier_axis } else { hull_axis }
+}
