@@ -1,0 +1,94 @@
+// One attempt to berth the ship: where she is, what she has scraped, and how it ends.
+import ./geometry { Vector, from_degrees, meter }
+import ./harbor { Harbor }
+import ./ship { Blow, Ship }
+import ./tug { Order, combined }
+
+pub const turns_of_tide = 60
+const full_damage = 100
+
+// To be made fast, she has to be slower than both of these.
+const mooring_speed = meter
+const mooring_spin = from_degrees(1)
+
+// All the blows of one turn between one part of the hull and one pier. `speed` is the fastest of
+// them, and `orders` are what the tugs did in that turn.
+pub data Scrape {
+  turn: Int,
+  pier: Text,
+  part: Text,
+  speed: Size,
+  energy: Size,
+  orders: List<Order>,
+}
+
+// In percent. A square hit at 10 meters a turn holes her.
+pub fn Scrape.damage(self) -> Int { @energy / (meter * meter) }
+
+pub type Outcome = berthed | holed | out_of_tide
+
+pub type Voyage {
+  pub readonly harbor: Harbor,
+  pub readonly ship: Ship,
+  pub readonly turns_played: Int = 0,
+  pub readonly scrapes: List<Scrape> = [],
+}
+  claim @harbor.is_open_water(@ship.hull())
+
+pub fn Voyage.new(harbor: Harbor) -> Voyage {
+  entering = ship.entering(harbor)
+  if harbor.obstacle(entering.hull()) is not none { panic("the harbor's entrance is blocked") }
+  Voyage { harbor, ship: entering }
+}
+
+pub fn Voyage.allows(self, order: Order) -> Bool {
+  match order {
+    :rest => true
+    :work(_, spot, _) => @harbor.has_water(@ship.hull(), spot)
+  }
+}
+
+pub fn Voyage.play(edit self, orders: [Order]) {
+  proved require every order in orders { @allows(order) }
+  claim @scrapes.starts_with(old @scrapes)
+
+  blows = @ship.sail(@harbor, combined(orders))
+  @turns_played += 1
+  @scrapes.append(scrapes_from(blows, @turns_played, orders))
+}
+
+fn scrapes_from(blows: [Blow], turn: Int, orders: [Order]) -> List<Scrape> {
+  var scrapes = List<Scrape>()
+  for Blow { pier, point, speed, energy } in blows {
+    part = hull_part(point)
+    if edit scrapes.first_where(known => known.pier == pier and known.part == part)
+        is some(scrape) {
+      scrape.speed = max(scrape.speed, speed)
+      scrape.energy += energy
+    } else {
+      scrapes.push(Scrape { turn, pier, part, speed, energy, orders: copy orders })
+    }
+  }
+
+  scrapes
+}
+
+fn hull_part(point: Vector) -> Text {
+  side = if point.y >= 0 { "port" } else { "starboard" }
+  if point.x > 20 * meter { return "{side} bow" }
+  if point.x < -20 * meter { "{side} quarter" } else { "{side} side" }
+}
+
+pub fn Voyage.damage(self) -> Int { @scrapes.sum(scrape => scrape.damage()) }
+
+pub fn Voyage.is_in_berth(self) -> Bool {
+  @ship.hull().corners().all(corner => @harbor.berth().contains(corner))
+}
+
+// Returns none while the voyage goes on.
+pub fn Voyage.outcome(self) -> Outcome? {
+  is_still = @ship.velocity.length() < mooring_speed and @ship.spin.abs() < mooring_spin
+  if @damage() >= full_damage { return :holed }
+  if @is_in_berth() and is_still { return :berthed }
+  if @turns_played >= turns_of_tide { :out_of_tide } else { none }
+}
