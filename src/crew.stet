@@ -1,8 +1,7 @@
 // The captains of one ship. Each method returns what the connected players are to be told.
 import ./command { Name }
+import ./game { max_captains }
 import ./refusal { Refusal }
-
-const max_captains = 5
 
 // Identifies a connection. An id is never used again.
 pub type ClientId = Int

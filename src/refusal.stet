@@ -9,6 +9,8 @@ pub type Refusal =
   | already_aboard
   | name_taken
   | crew_full
+  | too_few_captains
+  | no_water
 
 pub fn Refusal.line(self) -> Text {
   reason: Text = match self {
@@ -20,6 +22,8 @@ pub fn Refusal.line(self) -> Text {
     :already_aboard => "you've already joined a ship."
     :name_taken => "that ship already has a captain of that name."
     :crew_full => "that ship already has five captains."
+    :too_few_captains => "it takes at least three captains."
+    :no_water => "there's no water for a tug at that spot. Choose another."
   }
 
   "No: {reason}\n"

@@ -46,6 +46,8 @@ pub fn Ship.sail(edit self, harbor: Harbor, effort: Effort) -> List<Blow> {
   @accelerate(effort)
   var blows = List<Blow>()
   for _ in 0..steps_per_turn {
+    invariant if harbor.is_open_water((old self).hull()) { harbor.is_open_water(@hull()) }
+
     if @step(harbor) is some(blow) { blows.push(blow) }
   }
 
@@ -65,6 +67,8 @@ fn Ship.accelerate(edit self, effort: Effort) {
 
 // A step that would touch a pier isn't taken. She stays where she is, and bounces.
 fn Ship.step(edit self, harbor: Harbor) -> Blow? {
+  claim @hull() == (old self).hull() or harbor.is_open_water(@hull())
+
   next = Ship {
     ..self,
     position: @position.plus(@velocity.scaled(1, steps_per_turn)),
