@@ -1,0 +1,61 @@
+import ./tug { Order }
+
+test "the opening chart" {
+  expect draw(Voyage(:quay)) == """
+    ##############################################################################
+    #                                                                            #
+    #                                                                            #
+    #                                                                            #
+    #        A    B    C                                                         #
+    #    L oooo             D                                                    #
+    #      ooooooooooooooooo>>>  E                                               #
+    #   K  ooooooooooooooooo>>>                                                  #
+    #        J             o>>> F                                                #
+    #             I    H    G                                                    #
+    #                                                                            #
+    #                                                                            #
+    #                                                                            #
+    #                                                                            #
+    #                                                                            #
+    #                                    ####                                    #
+    #                                    ####                                    #
+    #                                    ####     ..........................     #
+    #                                    ####     ..........................     #
+    #                                    ####     ..........................     #
+    #                                    ####     ..........................     #
+    ##############################################################################
+    Slide  13.9 m/turn: 13.9 ahead, 0.0 sideways
+    Swing  0.0 deg/turn, heading 095
+    Berth  175.7 m ahead, 80.9 m to starboard, lying 090 or 270
+    Damage 0%, with 60 turns of tide left
+
+    """
+}
+
+test "the figures give the swing, and the spots with no water" {
+  var voyage = Voyage(:mole)
+  for _ in 0..4 { voyage.play([]) }
+  voyage.play([:work(:push, :d, 1)])
+  expect figures(voyage).contains("Swing  1.2 deg/turn to starboard, heading 121\n")
+  expect figures(voyage).ends_with("55 turns of tide left\nNo water for a tug at D.\n")
+}
+
+test "the chart has a letter for just the spots with water" (harbor: Harbor, plan: List<Order>) {
+  var voyage = Voyage(harbor)
+  for order in plan.first_items(6) {
+    for _ in 0..5 {
+      voyage.play([order, order].filter(each => voyage.allows(each)))
+    }
+
+    drawn = picture(harbor, voyage.ship.hull())
+    expect drawn.lines().size == 22 and drawn.lines().all(line => line.size == 78)
+    expect drawn.has('o')
+    for spot in Spot.all {
+      expect drawn.contains(spot.letter()) == voyage.allows(:work(:push, spot, 1))
+    }
+  }
+}
+
+expect tenths(-1999) == "1.9"
+expect relative(Vector { x: -2500, y: 400 }, " m") == "2.5 m astern, 0.4 m to port"
+expect relative(Vector { x: -20, y: -100 }) == "0.0 ahead, 0.1 to starboard"
