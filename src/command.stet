@@ -1,28 +1,57 @@
 // Reads a player's line as a command. Case only matters in what a player says.
+import ./harbor { Harbor }
 import ./refusal { Refusal }
+import ./tug { Action, Order, Power, Spot }
 
 // The name of a ship or a captain. Others see it, so it mustn't be able to pass for a message.
 pub type Name = Text where 1 <= it.size <= 20 and it.bytes.all(is_name_byte)
 
 fn is_name_byte(byte: u8) -> Bool { byte is 'a'..='z' | '0'..='9' | '-' }
 
-pub type Command = join(ship: Name, name: Name) | say(Text) | help | quit
+pub type Command =
+  | join(ship: Name, name: Name)
+  | start(Harbor)
+  | order(Order)
+  | say(Text)
+  | chart
+  | help
+  | quit
 
 // Returns none for a blank line.
 pub fn parse(line: [u8]) -> Command? fails Refusal {
   text = (line.utf8() else fail Refusal.unprintable).trim()
   if text.chars.any(char => char.is_unsafe_to_print()) { fail Refusal.unprintable }
 
-  match text.lower_ascii().words().list() {
+  lower = text.lower_ascii()
+  words = lower.words().list()
+  match words {
     [] => none
     ["join", ship, name] => :join(parse_name(ship), parse_name(name))
     ["join", ..] => fail Refusal.usage("join SHIP NAME")
+    ["start"] => :start(:quay)
+    ["start", name] if Harbor.from_name(name) is some(harbor) => :start(harbor)
+    ["start", ..] => fail Refusal.usage("start quay, start mole or start dock")
+    ["push", ..] => :order(parse_work(:push, words[1..]))
+    ["pull", ..] => :order(parse_work(:pull, words[1..]))
+    ["rest"] => :order(:rest)
+    ["chart"] => :chart
     ["say"] => fail Refusal.usage("say MESSAGE")
     ["say", ..] => :say(text["say".size..].trim())
     ["help"] => :help
     ["quit"] => :quit
     else => fail Refusal.unknown_command
   }
+}
+
+fn parse_work(action: Action, words: [Str]) -> Order {
+  if words is [letter, number]
+      and Spot.from_name(letter) is some(spot)
+      and number.parse_digits(10) is some(digits)
+      and Power.of(digits) is some(power) {
+    return :work(action, spot, power)
+  }
+
+  fail Refusal.usage("{action.name} SPOT POWER, with a spot from A to L and a power from 1 to 3")
 }
 
 fn parse_name(word: Str) -> Name { Name.of(word) else fail Refusal.bad_name }

@@ -4,6 +4,15 @@ expect parse(" ") is none
 expect parse("dance") fails :unknown_command
 expect parse("join hesper") fails :usage("join SHIP NAME")
 expect parse("say") fails :usage("say MESSAGE")
+expect parse("start") == :start(:quay)
+expect parse("start Dock") == :start(:dock)
+expect parse("start sea") fails :usage(_)
+expect parse("Pull L 3") == :order(:work(:pull, :l, 3))
+expect parse("push {each("", "a", "m 1", "a 0", "a 4", "a -1", "a 1 1")}") fails :usage(_)
+
+test "every order reads back as it's shown" (order: Order) {
+  expect parse(order.words()) == :order(order)
+}
 
 test "a name can't be long or pass for a message" {
   expect parse("join hesper {"a".repeat(20)}") is some(:join(_, _))

@@ -1,7 +1,11 @@
-// The captains of one ship. Each method returns what the connected players are to be told.
+// The captains of one ship, between games and during one. Each method returns what the connected
+// players are to be told.
 import ./command { Name }
-import ./game { max_captains }
+import ./game { Game, max_captains }
+import ./harbor { Harbor }
 import ./refusal { Refusal }
+import ./report
+import ./tug { Order }
 
 // Identifies a connection. An id is never used again.
 pub type ClientId = Int
@@ -10,14 +14,16 @@ pub data Notice { to: ClientId, text: Text }
 
 type Captain { name: Name, client: ClientId }
 
-pub type Crew { ship: Name, captains: List<Captain> = [] }
+// A captain's place in the list is their seat in the game, so the list doesn't change during one.
+pub type Crew { ship: Name, captains: List<Captain> = [], game: Game? = none }
   claim @captains.size <= max_captains
 
 pub fn Crew.new(take ship: Name) -> Crew { Crew { ship } }
 
-pub fn Crew.is_deserted(self) -> Bool { @captains.is_empty() }
+pub fn Crew.is_deserted(self) -> Bool { @present().is_empty() }
 
 pub fn Crew.join(edit self, client: ClientId, take name: Name) -> List<Notice> fails Refusal {
+  if @game is not none { fail Refusal.under_way }
   if @captains.any(captain => captain.name == name) { fail Refusal.name_taken }
   if @captains.size >= max_captains { fail Refusal.crew_full }
   @captains.push(Captain { name, client })
@@ -25,12 +31,74 @@ pub fn Crew.join(edit self, client: ClientId, take name: Name) -> List<Notice> f
 }
 
 pub fn Crew.leave(edit self, client: ClientId) -> List<Notice> {
-  captain = @captains.remove(@seat_of(client))
-  @tell_all("{captain.name} has left.\n")
+  seat = @seat_of(client)
+  names = @names()
+  edit game = @game else {
+    _ = @captains.remove(seat)
+    return @tell_all("{names[seat]} has left.\n")
+  }
+
+  game.mark_away(seat)
+  news = "{names[seat]} has left. {names[game.radio]} has the radio.\n"
+  if @is_deserted() { return [] }
+  notices = @tell_all(news)
+  notices + @advance()
 }
 
-pub fn Crew.say(self, client: ClientId, message: Str) -> List<Notice> {
-  @tell_all("[radio] {@captains[@seat_of(client)].name}: {message}\n")
+pub fn Crew.start(edit self, harbor: Harbor) -> List<Notice> fails Refusal {
+  if @game is not none { fail Refusal.under_way }
+  game = Game(harbor, @captains.size)
+  opening = report.turn_opening(game, @names())
+  @game = game
+  @tell_all("The {@ship} is coming in. Your task: {harbor.task}.\n{opening}")
+}
+
+// The others only hear of a captain's first order, or changing it could be used to signal to them.
+pub fn Crew.give_order(edit self, client: ClientId, order: Order) -> List<Notice> fails Refusal {
+  seat = @seat_of(client)
+  edit game = @game else fail Refusal.no_game
+  is_first = game.is_awaited(seat)
+  game.seal(seat, order)
+
+  var notices: List<Notice> = [Notice { to: client, text: "Sealed: {order.words()}.\n" }]
+  if is_first {
+    notices += @tell_all("{@captains[seat].name} is ready.\n").filter(notice => notice.to != client)
+  }
+
+  notices + @advance()
+}
+
+pub fn Crew.say(self, client: ClientId, message: Str) -> List<Notice> fails Refusal {
+  claim if @game is some(game) { succeeds == (@seat_of(client) == game.radio) }
+
+  seat = @seat_of(client)
+  if @game is some(game) and seat != game.radio {
+    fail Refusal.radio_held(@captains[game.radio].name)
+  }
+
+  @tell_all("[radio] {@captains[seat].name}: {message}\n")
+}
+
+pub fn Crew.show_chart(self, client: ClientId) -> List<Notice> fails Refusal {
+  game = @game else fail Refusal.no_game
+  [Notice { to: client, text: report.turn_opening(game, @names()) }]
+}
+
+// Plays the turn if nobody is awaited, and ends the game if that decides it.
+fn Crew.advance(edit self) -> List<Notice> {
+  names = @names()
+  edit game = @game else return []
+  orders = game.play_turn() else return []
+  played = report.turn_played(orders, names)
+  outcome = game.voyage.outcome() else {
+    opening = report.turn_opening(game, names)
+    return @tell_all(played + opening)
+  }
+
+  ending = report.ending(game.voyage, outcome)
+  @captains = @present()
+  @game = none
+  @tell_all(played + ending)
 }
 
 fn Crew.seat_of(self, client: ClientId) -> Size {
@@ -39,6 +107,11 @@ fn Crew.seat_of(self, client: ClientId) -> Size {
 
 fn Crew.names(self) -> List<Text> { @captains.map(captain => "{captain.name}") }
 
+fn Crew.present(self) -> List<Captain> {
+  game = @game else return @captains
+  @captains.filter(captain => not game.is_away(@seat_of(captain.client)))
+}
+
 fn Crew.tell_all(self, text: Str) -> List<Notice> {
-  @captains.map(captain => Notice { to: captain.client, text })
+  @present().map(captain => Notice { to: captain.client, text })
 }

@@ -10,7 +10,29 @@ pub const greeting: Str = """
 pub const commands: Str = """
   Commands:
     join SHIP NAME    join your friends, who all name the same ship
-    say MESSAGE       speak to the other captains
+    start [HARBOR]    begin, with 3 to 5 captains: quay (easiest), mole or dock
+    push SPOT POWER   your secret order: a spot from A to L, a power from 1 to 3
+    pull SPOT POWER   the same, the other way
+    rest              do nothing this turn
+    say MESSAGE       speak; during a game, only the captain with the radio may
+    chart             see the chart again
     help, quit
+
+  The spots, where tugs work square to the hull:
+
+                  A     B     C     D        port
+              L +---------------------+ E
+      stern     |                  >>>|     bow
+              K +---------------------+ F
+                  J     I     H     G        starboard
+
+  Each point of power adds 0.5 m/turn to her slide. It also adds to her swing:
+  1.5 deg/turn at A D G J, 0.5 at B C H I, and 0.3 at E F K L. So push D 2 sends
+  her to starboard and swings her bow that way, and push A 2 with it cancels the
+  swing. She keeps 95% of her slide and 85% of her swing from turn to turn.
+  A tug needs 16 m of water. The chart shows a letter for each spot that has it.
+
+  To win, end a turn with the whole hull in the dotted berth, and her slide and
+  swing both under 1.0. You lose at 100% damage, or after 60 turns.
 
   """

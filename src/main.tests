@@ -20,6 +20,14 @@ fn gather(ship: Str, names: [Str]) {
   for name in names { _ = receive(name) }
 }
 
+const trio: List<Text> = ["ann", "bob", "cy"]
+
+fn start_game() {
+  gather("hesper", ["ann", "bob", "cy"])
+  _ = send("ann", "start\n")
+  for name in trio { _ = receive(name) }
+}
+
 test "friends gather on a ship and talk, and another ship hears nothing" with scenarios {
   with_server(() => {
     gather("other", ["zed"])
@@ -85,5 +93,75 @@ test "a shutdown tells the captains, and doesn't wait for them" with scenarios {
     send_sigterm()
     expect since.exit_codes() == [0]
     expect receive("ann") == "The server is shutting down.\n"
+  })
+}
+
+test "a game needs three captains, and takes nobody new once it has started" with scenarios {
+  with_server(() => {
+    gather("hesper", ["ann", "bob"])
+    expect send("ann", "start\n") == "No: it takes at least three captains.\n"
+    expect send("ann", "{each("rest", "chart")}\n").starts_with("No: no game is under way.")
+    gather("hesper", ["cy"])
+    opening = send("cy", "start dock\n")
+    expect opening.contains("=== Turn 1 ===\n####")
+    expect opening.ends_with("ann has the radio. Waiting for ann, bob, cy.\n")
+    expect receive("ann").ends_with(opening) and receive("bob").ends_with(opening)
+    expect send("dee", "join hesper dee\n").ends_with("No: that ship is already under way.\n")
+    expect send("ann", "start\n") == "No: that ship is already under way.\n"
+  })
+}
+
+test "orders are secret until the last is in, and only the radio's holder speaks" with scenarios {
+  with_server(() => {
+    start_game()
+    expect send("bob", "say me first\n") == "No: only ann may speak this turn.\n"
+    expect send("bob", "push a 1\npush e 3\n") == "Sealed: push A 1.\nSealed: push E 3.\n"
+    expect send("ann", "say brake\n") == "bob is ready.\n[radio] ann: brake\n"
+    expect send("ann", "chart\n").ends_with("ann has the radio. Waiting for ann, cy.\n")
+    _ = send("ann", "pull k 2\n")
+    expect receive("cy") == "bob is ready.\n[radio] ann: brake\nann is ready.\n"
+
+    played = send("cy", "rest\n").trim_prefix("Sealed: rest.\n")
+    expect played.starts_with("Orders: ann pull K 2, bob push E 3, cy rest.\n\n=== Turn 2 ===\n")
+    expect receive("ann") == "cy is ready.\n{played}"
+    expect send("ann", "say more\n") == "No: only bob may speak this turn.\n"
+    expect send("bob", "say my turn\n").ends_with("[radio] bob: my turn\n")
+  })
+}
+
+test "captains who submit at once get the same chart as those who take turns" with scenarios {
+  with_server(() => {
+    orders = ["push a 3\n", "pull e 2\n", "push h 1\n"]
+    gather("other", ["x", "y", "z"])
+    _ = send("x", "start\n")
+    for seat, name in ["x", "y", "z"] { _ = send(name, orders[seat]) }
+    expected = second_chart(receive("x"))
+
+    start_game()
+    _ = simulate(only: [], () => tasks.map_index(3, seat => send(trio[seat], orders[seat])))
+    for name in trio { expect second_chart(send(name, "chart\n")) == expected }
+  })
+}
+
+fn second_chart(text: Str) -> Text {
+  (_, chart) = text.cut_text("=== Turn 2 ===")
+  (chart else panic("the turn wasn't played")).cut_text("of tide left").0
+}
+
+test "a turn doesn't wait for a captain who has left" with scenarios {
+  with_server(() => {
+    start_game()
+    _ = send("bob", "push a 1\n")
+    _ = send("cy", "rest\n")
+    close("ann")
+    told = receive("cy")
+    expect told.starts_with("ann has left. bob has the radio.\n")
+    expect told.contains("Orders: ann rest, bob push A 1, cy rest.\n")
+    expect told.ends_with("cy has the radio. Waiting for bob, cy.\n")
+
+    // Once they've all gone, the ship's name is free again.
+    close("bob")
+    close("cy")
+    expect send("dee", "join hesper dee\n").ends_with("Captains: dee.\n")
   })
 }

@@ -11,6 +11,9 @@ pub type Refusal =
   | crew_full
   | too_few_captains
   | no_water
+  | no_game
+  | under_way
+  | radio_held(by: Text)
 
 pub fn Refusal.line(self) -> Text {
   reason: Text = match self {
@@ -24,6 +27,9 @@ pub fn Refusal.line(self) -> Text {
     :crew_full => "that ship already has five captains."
     :too_few_captains => "it takes at least three captains."
     :no_water => "there's no water for a tug at that spot. Choose another."
+    :no_game => "no game is under way. Type start when three to five captains have joined."
+    :under_way => "that ship is already under way."
+    :radio_held(name) => "only {name} may speak this turn."
   }
 
   "No: {reason}\n"

@@ -51,6 +51,9 @@ pub fn State.disconnect(edit self, edit tx: Tx, id: ClientId) {
 pub fn State.run(edit self, edit tx: Tx, id: ClientId, command: Command) fails Refusal {
   notices: List<Notice> = match command {
     :join(ship, name) => @join(id, ship, name)
+    :start(harbor) => @crews.at_to_edit(@ship_of(id)).start(harbor)
+    :order(order) => @crews.at_to_edit(@ship_of(id)).give_order(id, order)
+    :chart => @crews.at(@ship_of(id)).show_chart(id)
     :say(message) => @crews.at(@ship_of(id)).say(id, message)
     :help => [Notice { to: id, text: help.commands }]
     :quit => return @dismiss(edit tx, id, "Fair winds.\n")

@@ -35,6 +35,11 @@ pub table Action | outward: Int {
 
 pub type Order = rest | work(action: Action, spot: Spot, power: Power)
 
+pub fn Order.words(self) -> Text {
+  :work(action, spot, power) = self else return "rest"
+  "{action.name} {spot.letter()} {power}"
+}
+
 // A force in the ship's own frame, in units of power. `swing` is its moment about her middle, in
 // power times meters, and is positive if it turns the bow to port.
 pub data Effort { ahead: Int = 0, to_port: Int = 0, swing: Int = 0 }
