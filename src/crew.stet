@@ -89,13 +89,13 @@ fn Crew.advance(edit self) -> List<Notice> {
   names = @names()
   edit game = @game else return []
   orders = game.play_turn() else return []
-  played = report.turn_played(orders, names)
+  played = report.turn_played(game.voyage, orders, names)
   outcome = game.voyage.outcome() else {
     opening = report.turn_opening(game, names)
     return @tell_all(played + opening)
   }
 
-  ending = report.ending(game.voyage, outcome)
+  ending = report.ending(game.voyage, outcome, names)
   @captains = @present()
   @game = none
   @tell_all(played + ending)

@@ -165,3 +165,28 @@ test "a turn doesn't wait for a captain who has left" with scenarios {
     expect send("dee", "join hesper dee\n").ends_with("Captains: dee.\n")
   })
 }
+
+test "a wreck ends with an account of each scrape, and the crew can play again" with scenarios {
+  with_server(() => {
+    start_game()
+    close("cy")
+    var told = ""
+    while not told.contains("=== The end ===") {
+      _ = send("ann", "push k 3\n")
+      told += send("bob", "push l 3\n")
+    }
+
+    (during, ending) = told.cut_text("=== The end ===")
+    account = ending else ""
+    expect account.contains("She's holed")
+      and account.contains("ann push K 3, bob push L 3, cy rest")
+    alarms = during.lines().filter_map(line => line.strip_prefix("Scrape! "))
+    expect alarms.size > 0
+    expect alarms == account.lines().filter_map(line => line.strip_prefix("    "))
+    expect receive("ann").ends_with(account)
+
+    expect send("bob", "say oops\n") == "[radio] bob: oops\n"
+    expect send("dee", "join hesper dee\n").ends_with("Captains: ann, bob, dee.\n")
+    expect send("dee", "start mole\n").contains("Damage 0%, with 60 turns of tide left")
+  })
+}
