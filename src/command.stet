@@ -10,6 +10,7 @@ fn is_name_byte(byte: u8) -> Bool { byte is 'a'..='z' | '0'..='9' | '-' }
 
 pub type Command =
   | join(ship: Name, name: Name)
+  | rejoin(ship: Name, key: Text)
   | start(Harbor)
   | order(Order)
   | say(Text)
@@ -28,6 +29,8 @@ pub fn parse(line: [u8]) -> Command? fails Refusal {
     [] => none
     ["join", ship, name] => :join(parse_name(ship), parse_name(name))
     ["join", ..] => fail Refusal.usage("join SHIP NAME")
+    ["rejoin", ship, key] => :rejoin(parse_name(ship), key)
+    ["rejoin", ..] => fail Refusal.usage("rejoin SHIP KEY")
     ["start"] => :start(:quay)
     ["start", name] if Harbor.from_name(name) is some(harbor) => :start(harbor)
     ["start", ..] => fail Refusal.usage("start quay, start mole or start dock")

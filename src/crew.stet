@@ -1,5 +1,7 @@
 // The captains of one ship, between games and during one. Each method returns what the connected
 // players are to be told.
+import codec
+import sha256
 import ./command { Name }
 import ./game { Game, max_captains }
 import ./harbor { Harbor }
@@ -12,7 +14,8 @@ pub type ClientId = Int
 
 pub data Notice { to: ClientId, text: Text }
 
-type Captain { name: Name, client: ClientId }
+// `key` is only told to this captain, and lets them take their seat back from a new connection.
+type Captain { name: Name, key: Text, client: ClientId }
 
 // A captain's place in the list is their seat in the game, so the list doesn't change during one.
 pub type Crew { ship: Name, captains: List<Captain> = [], game: Game? = none }
@@ -26,8 +29,25 @@ pub fn Crew.join(edit self, client: ClientId, take name: Name) -> List<Notice> f
   if @game is not none { fail Refusal.under_way }
   if @captains.any(captain => captain.name == name) { fail Refusal.name_taken }
   if @captains.size >= max_captains { fail Refusal.crew_full }
-  @captains.push(Captain { name, client })
-  @tell_all("{name} joins the {@ship}. Captains: {@names().join(", ")}.\n")
+  key = codec.hex(Random.bytes(16))
+  @captains.push(Captain { name, key, client })
+  advice = "If you're cut off in a game, connect again and type: rejoin {@ship} {key}\n"
+  notices: List<Notice> = [Notice { to: client, text: advice }]
+  notices + @tell_all("{name} joins the {@ship}. Captains: {@names().join(", ")}.\n")
+}
+
+// Also returns the connection that held the seat, if that's still open. A dead one can look so.
+pub fn Crew.rejoin(edit self, client: ClientId, key: Str) -> (List<Notice>, ClientId?)
+    fails Refusal {
+  seat = @captains.find_where(captain => sha256.constant_time_eq(captain.key, key))
+    else fail Refusal.wrong_key
+  replaced: ClientId? = if @is_present(seat) { @captains[seat].client } else { none }
+  @captains[seat].client = client
+  if edit @game is some(game) { game.mark_back(seat) }
+
+  var notices = @tell_all("{@captains[seat].name} is back.\n")
+  if @game is not none { notices += @show_chart(client) }
+  (notices, replaced)
 }
 
 pub fn Crew.leave(edit self, client: ClientId) -> List<Notice> {
@@ -107,9 +127,10 @@ fn Crew.seat_of(self, client: ClientId) -> Size {
 
 fn Crew.names(self) -> List<Text> { @captains.map(captain => "{captain.name}") }
 
+fn Crew.is_present(self, seat: Size) -> Bool { not (@game is some(game) and game.is_away(seat)) }
+
 fn Crew.present(self) -> List<Captain> {
-  game = @game else return @captains
-  @captains.filter(captain => not game.is_away(@seat_of(captain.client)))
+  @captains.filter(captain => @is_present(@seat_of(captain.client)))
 }
 
 fn Crew.tell_all(self, text: Str) -> List<Notice> {

@@ -60,6 +60,8 @@ pub fn Game.mark_away(edit self, seat: Size) {
   if seat == @radio { @radio = next_present(@seats, @radio) }
 }
 
+pub fn Game.mark_back(edit self, seat: Size) { @seats[seat].is_away = false }
+
 fn next_present(seats: [Seat], current: Size) -> Size {
   for step in 1..seats.size {
     next = (current + step) % seats.size

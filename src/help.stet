@@ -10,6 +10,7 @@ pub const greeting: Str = """
 pub const commands: Str = """
   Commands:
     join SHIP NAME    join your friends, who all name the same ship
+    rejoin SHIP KEY   take back your tug after your connection has dropped
     start [HARBOR]    begin, with 3 to 5 captains: quay (easiest), mole or dock
     push SPOT POWER   your secret order: a spot from A to L, a power from 1 to 3
     pull SPOT POWER   the same, the other way

@@ -47,7 +47,7 @@ test "a name is held until its captain leaves" with scenarios {
     expect send("new", "join hesper BOB\n").ends_with("already has a captain of that name.\n")
     close("bob")
     expect receive("ann") == "bob has left.\n"
-    expect send("new", "join hesper bob\n").starts_with("bob joins the hesper. Captains: ann, bob.")
+    expect send("new", "join hesper bob\n").ends_with("bob joins the hesper. Captains: ann, bob.\n")
   })
 }
 
@@ -188,5 +188,44 @@ test "a wreck ends with an account of each scrape, and the crew can play again" 
     expect send("bob", "say oops\n") == "[radio] bob: oops\n"
     expect send("dee", "join hesper dee\n").ends_with("Captains: ann, bob, dee.\n")
     expect send("dee", "start mole\n").contains("Damage 0%, with 60 turns of tide left")
+  })
+}
+
+// Starts a game, and returns the line that cy was told to rejoin with.
+fn start_game_with_key() -> Text {
+  gather("hesper", ["ann", "bob"])
+  (_, advice) = send("cy", "join hesper cy\n").cut_text("connect again and type: ")
+  expect not send("ann", "start\n").contains("rejoin")
+  for name in trio { _ = receive(name) }
+  "{(advice else panic("no key was given")).lines()[0]}\n"
+}
+
+test "only a captain's own key gets their seat back, and they're waited for again" with scenarios {
+  with_server(() => {
+    rejoin = start_game_with_key()
+    close("cy")
+    for guess in ["hesper cy", "hesper {"0".repeat(32)}", "other 0"] {
+      expect send("new", "rejoin {guess}\n").ends_with("is being held for that key.\n")
+    }
+
+    expect send("bob", rejoin).ends_with("No: you've already joined a ship.\n")
+    expect send("new", rejoin).starts_with("cy is back.\n\n=== Turn 1 ===\n")
+    _ = send("ann", "rest\n")
+    expect not send("bob", "rest\n").contains("Orders:")
+    expect send("new", "pull a 1\n").contains("Orders: ann rest, bob rest, cy pull A 1.\n")
+  })
+}
+
+test "rejoining replaces a connection that looks open, and keeps its order" with scenarios {
+  with_server(() => {
+    rejoin = start_game_with_key()
+    _ = send("cy", "push c 2\n")
+    _ = simulate(only: [], () => tasks.map_index(2, i => send("new-{i}", rejoin)))
+    reply = write_bytes("cy", "", 1s)
+    expect reply.bytes() == "You've rejoined from another connection.\n"
+    expect reply.is_closed()
+
+    expect send("ann", "rest\n") == "cy is ready.\ncy is back.\ncy is back.\nSealed: rest.\n"
+    expect send("bob", "rest\n").contains("Orders: ann rest, bob rest, cy push C 2.\n")
   })
 }

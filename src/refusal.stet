@@ -9,6 +9,7 @@ pub type Refusal =
   | already_aboard
   | name_taken
   | crew_full
+  | wrong_key
   | too_few_captains
   | no_water
   | no_game
@@ -25,6 +26,7 @@ pub fn Refusal.line(self) -> Text {
     :already_aboard => "you've already joined a ship."
     :name_taken => "that ship already has a captain of that name."
     :crew_full => "that ship already has five captains."
+    :wrong_key => "no seat on that ship is being held for that key."
     :too_few_captains => "it takes at least three captains."
     :no_water => "there's no water for a tug at that spot. Choose another."
     :no_game => "no game is under way. Type start when three to five captains have joined."

@@ -51,6 +51,7 @@ pub fn State.disconnect(edit self, edit tx: Tx, id: ClientId) {
 pub fn State.run(edit self, edit tx: Tx, id: ClientId, command: Command) fails Refusal {
   notices: List<Notice> = match command {
     :join(ship, name) => @join(id, ship, name)
+    :rejoin(ship, key) => @rejoin(edit tx, id, ship, key)
     :start(harbor) => @crews.at_to_edit(@ship_of(id)).start(harbor)
     :order(order) => @crews.at_to_edit(@ship_of(id)).give_order(id, order)
     :chart => @crews.at(@ship_of(id)).show_chart(id)
@@ -93,5 +94,18 @@ fn State.join(edit self, id: ClientId, ship: Name, name: Name) -> List<Notice> {
   if @clients.at(id).ship is not none { fail Refusal.already_aboard }
   notices = @crews.get_or_insert(ship, Crew(ship)).join(id, name)
   @clients.at_to_edit(id).ship = ship
+  notices
+}
+
+fn State.rejoin(edit self, edit tx: Tx, id: ClientId, ship: Name, key: Str) -> List<Notice> {
+  if @clients.at(id).ship is not none { fail Refusal.already_aboard }
+  edit crew = @crews.get_to_edit(ship) else fail Refusal.wrong_key
+  (notices, replaced) = crew.rejoin(id, key)
+  @clients.at_to_edit(id).ship = ship
+  if replaced is some(stale) {
+    @clients.at_to_edit(stale).ship = none
+    @dismiss(edit tx, stale, "You've rejoined from another connection.\n")
+  }
+
   notices
 }
