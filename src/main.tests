@@ -1,7 +1,9 @@
 // These tests run the real main on a simulated network and clock.
 import tasks
 import server/scenarios { checkpoint, close, send_sigterm, wait, write_bytes }
+import ./harbor { Harbor }
 import ./help
+import ./pilot
 
 fn with_server(scenario: fn()) {
   scenarios.run(main, settings: ["--listen", "127.0.0.1:8090"], scenario)
@@ -22,9 +24,9 @@ fn gather(ship: Str, names: [Str]) {
 
 const trio: List<Text> = ["ann", "bob", "cy"]
 
-fn start_game() {
+fn start_game(harbor: Harbor = :quay) {
   gather("hesper", ["ann", "bob", "cy"])
-  _ = send("ann", "start\n")
+  _ = send("ann", "start {harbor.name}\n")
   for name in trio { _ = receive(name) }
 }
 
@@ -227,5 +229,21 @@ test "rejoining replaces a connection that looks open, and keeps its order" with
 
     expect send("ann", "rest\n") == "cy is ready.\ncy is back.\ncy is back.\nSealed: rest.\n"
     expect send("bob", "rest\n").contains("Orders: ann rest, bob rest, cy push C 2.\n")
+  })
+}
+
+test "three captains can berth her in every harbor, with 20 turns to spare" with scenarios {
+  harbor = each(Harbor.all)
+  turns = pilot.plan(harbor)
+  expect turns.size <= 40
+  with_server(() => {
+    start_game(harbor)
+    var told = ""
+    for orders in turns {
+      for seat, name in trio { told = send(name, "{orders[seat].words()}\n") }
+    }
+
+    expect told.contains("All fast! She's berthed after {turns.size} turns, with 0% damage.\n")
+    expect told.contains("Not a scratch on her.\n")
   })
 }

@@ -67,3 +67,9 @@ test "opposed tugs leave her moving exactly as she would have" (harbor: Harbor, 
 
   expect pushed.ship == alone.ship
 }
+
+test "she's never berthed by a crew that does nothing" {
+  var voyage = Voyage(each(Harbor.all))
+  while voyage.outcome() is none { voyage.play([]) }
+  expect voyage.outcome() != :berthed
+}
