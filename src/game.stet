@@ -31,6 +31,7 @@ pub fn Game.is_awaited(self, seat: Size) -> Bool { @seats[seat].is_awaited() }
 pub fn Game.seal(edit self, seat: Size, order: Order) fails Refusal {
   claim succeeds == (old @voyage).allows(order)
   claim if fails { self == old self }
+  claim @voyage == old @voyage and @radio == old @radio
 
   if not @voyage.allows(order) { fail Refusal.no_water }
   @seats[seat].sealed = order
@@ -45,6 +46,8 @@ pub fn Game.play_turn(edit self) -> List<Order>? {
     orders == (old @seats).map(seat => seat.sealed else :rest)
       and @seats.all(seat => seat.sealed is none)
   }
+
+  claim if result is not none { is_next_present(@seats, old @radio, @radio) }
 
   if @seats.any(seat => seat.is_awaited()) { return none }
   orders = @seats.map(seat => seat.sealed else :rest)
@@ -62,11 +65,42 @@ pub fn Game.mark_away(edit self, seat: Size) {
 
 pub fn Game.mark_back(edit self, seat: Size) { @seats[seat].is_away = false }
 
+// Going round the table from `current`, `next` is the first captain who's there. It can only be
+// `current` again if nobody else is.
+spec fn is_next_present(seats: [Seat], current: Int, next: Int) -> Bool {
+  0 <= next < seats.size
+    and (next == current or not seats[next].is_away)
+    and every seat in 0..seats.size {
+      if is_between(current, seat, next) { seats[seat].is_away }
+    }
+}
+
+spec fn is_between(from: Int, seat: Int, to: Int) -> Bool {
+  if from < to { from < seat < to } else { seat > from or seat < to }
+}
+
 fn next_present(seats: [Seat], current: Size) -> Size {
+  require current < seats.size
+  claim is_next_present(seats, current, result)
+
   for step in 1..seats.size {
     next = (current + step) % seats.size
     if not seats[next].is_away { return next }
   }
 
   current
+}
+
+// Nothing calls this. It's here for its claim: swapping two captains' submissions leaves the game
+// exactly the same, and any other sequence is a series of such swaps.
+pub fn sealing_commutes(game: Game, one: (Size, Order), other: (Size, Order)) -> Bool {
+  require one.0 != other.0
+  claim result
+
+  var forward = copy game, backward = copy game
+  forward.seal(one.0, one.1) catch _ {}
+  forward.seal(other.0, other.1) catch _ {}
+  backward.seal(other.0, other.1) catch _ {}
+  backward.seal(one.0, one.1) catch _ {}
+  forward == backward
 }

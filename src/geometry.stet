@@ -101,3 +101,87 @@ pub fn Rect.best_axis(self, other: Rect) -> Vector {
   axis = if @gap(other, @facing) >= @gap(other, across) { @facing } else { across }
   if other.center.minus(@center).dot(axis) >= 0 { axis } else { axis.reversed() }
 }
+
+// A point of the rectangle is `along / k` and `across / k` millimeters from its center. With any
+// `k`, that's as fine a grid as you like.
+pub spec fn Rect.has_point(self, along: Int, across: Int, k: Int) -> Bool {
+  k > 0 and along.abs() <= k * @half_length and across.abs() <= k * @half_width
+}
+
+// That point's place in the world, times `k * unit`.
+pub spec fn Rect.point_x(self, along: Int, across: Int, k: Int) -> Int {
+  k * unit * @center.x + along * @facing.x - across * @facing.y
+}
+
+pub spec fn Rect.point_y(self, along: Int, across: Int, k: Int) -> Int {
+  k * unit * @center.y + along * @facing.y + across * @facing.x
+}
+
+// This is what makes `is_apart_from` safe to rely on, for the hull and for a tug's water.
+pub proof fn apart_rects_share_no_point(a: Rect, b: Rect, s: Int, t: Int, u: Int, v: Int, k: Int) {
+  require a.is_apart_from(b), a.has_point(s, t, k), b.has_point(u, v, k)
+  claim a.point_x(s, t, k) != b.point_x(u, v, k) or a.point_y(s, t, k) != b.point_y(u, v, k)
+
+  gap_parts_points(a, b, a.facing.x, a.facing.y, s, t, u, v, k)
+  gap_parts_points(a, b, -a.facing.y, a.facing.x, s, t, u, v, k)
+  gap_parts_points(a, b, b.facing.x, b.facing.y, s, t, u, v, k)
+  gap_parts_points(a, b, -b.facing.y, b.facing.x, s, t, u, v, k)
+}
+
+spec fn Rect.exact_reach(self, x: Int, y: Int) -> Int {
+  @half_length * (@facing.x * x + @facing.y * y).abs()
+    + @half_width * (-@facing.y * x + @facing.x * y).abs()
+}
+
+spec fn Rect.exact_gap(self, other: Rect, x: Int, y: Int) -> Int {
+  ((other.center.x - @center.x) * x + (other.center.y - @center.y) * y).abs() * unit
+    - @exact_reach(x, y)
+    - other.exact_reach(x, y)
+}
+
+proof fn gap_parts_points(
+  a: Rect,
+  b: Rect,
+  x: Int,
+  y: Int,
+  s: Int,
+  t: Int,
+  u: Int,
+  v: Int,
+  k: Int,
+) {
+  require a.has_point(s, t, k), b.has_point(u, v, k)
+  claim if a.exact_gap(b, x, y) > 0 {
+    a.point_x(s, t, k) != b.point_x(u, v, k) or a.point_y(s, t, k) != b.point_y(u, v, k)
+  }
+
+  shadow_is_within_reach(a, x, y, s, t, k)
+  shadow_is_within_reach(b, x, y, u, v, k)
+  shadows_differ(
+    (b.center.x - a.center.x) * x + (b.center.y - a.center.y) * y,
+    a.exact_reach(x, y) + b.exact_reach(x, y),
+    k,
+  )
+}
+
+proof fn shadows_differ(distance: Int, reach: Int, k: Int) {
+  require k > 0
+  claim if distance.abs() * unit > reach { (k * unit * distance).abs() > k * reach }
+}
+
+proof fn shadow_is_within_reach(rect: Rect, x: Int, y: Int, s: Int, t: Int, k: Int) {
+  require rect.has_point(s, t, k)
+  claim (
+    rect.point_x(s, t, k) * x
+      + rect.point_y(s, t, k) * y
+      - k * unit * (rect.center.x * x + rect.center.y * y)
+  ).abs() <= k * rect.exact_reach(x, y)
+
+  product_is_bounded(s, k * rect.half_length, rect.facing.x * x + rect.facing.y * y)
+  product_is_bounded(t, k * rect.half_width, -rect.facing.y * x + rect.facing.x * y)
+}
+
+proof fn product_is_bounded(n: Int, bound: Int, factor: Int) {
+  require n.abs() <= bound
+  claim -bound * factor.abs() <= n * factor <= bound * factor.abs()
+}

@@ -92,3 +92,15 @@ pub fn Voyage.outcome(self) -> Outcome? {
   if @is_in_berth() and is_still { return :berthed }
   if @turns_played >= turns_of_tide { :out_of_tide } else { none }
 }
+
+// Nothing calls this. It's here for its claim: all that moves the ship is the tugs' combined
+// effort, so the rules that tug.stet proves about that hold of her motion too.
+pub fn same_effort_moves_her_alike(voyage: Voyage, one: [Order], other: [Order]) -> Bool {
+  require one.all(order => voyage.allows(order)), other.all(order => voyage.allows(order))
+  claim if combined(one) == combined(other) { result }
+
+  var first = copy voyage, second = copy voyage
+  first.play(one)
+  second.play(other)
+  first.ship == second.ship
+}
