@@ -14,6 +14,39 @@ fn read_through(client: net.Conn, marker: Str) -> Text {
   bytes.utf8_lossy()
 }
 
+fn send_long_lines(port: net.Port) {
+  client = net.connect("127.0.0.1", port)
+  longest = "a".repeat(996)
+  client.add("join hesper ann\nsay {longest}\n".bytes)
+  _ = read_through(client, "[radio] ann: {longest}\n")
+  client.add("say {"a".repeat(10 << 20)}\n".bytes)
+  _ = read_through(client, "No: a line can be at most 1000 bytes long.\n")
+  client.add("quit\n".bytes)
+  _ = read_through(client, "Fair winds.\n")
+}
+
+// Sixty full crews play at once, until the tide runs out. Their pushes cancel, and she drifts.
+fn play_longest_games(port: net.Port) {
+  var clients = List<net.Conn>()
+  for ship in 0..60 {
+    for captain in 0..5 {
+      client = net.connect("127.0.0.1", port)
+      client.add("join ship-{ship} c{captain}\n".bytes)
+      _ = read_through(client, "c{captain} joins")
+      if captain == 4 { client.add("start mole\n".bytes) }
+      clients.push(client)
+    }
+  }
+
+  orders = ["push k 3\n", "pull k 3\n", "push l 1\n", "pull l 1\n", "rest\n"]
+  for turn in 1..=60 {
+    for client in clients { _ = read_through(client, "=== Turn {turn} ===") }
+    for index, client in clients { client.add(orders[index % 5].bytes) }
+  }
+
+  for client in clients { _ = read_through(client, "she's aground after 60 turns.") }
+}
+
 fn main() {
   program = Env.get("PROGRAM") else panic("PROGRAM isn't set")
   port = settings.port("PORT") else panic("PORT isn't set")
@@ -22,9 +55,8 @@ fn main() {
     else panic("the server didn't start")
   if Exec.stream(server, :output)?.next() is none { panic("the server didn't start") }
 
-  client = net.connect("127.0.0.1", port)
-  client.add("join hesper ann\n".bytes)
-  _ = read_through(client, "ann joins the hesper.")
+  send_long_lines(port)
+  play_longest_games(port)
 
   // On Windows, :term is a kill.
   stopped = exec.stop(server, :term, 10s)
