@@ -75,6 +75,14 @@ test "a typo, an overlong line or a long silence doesn't end a connection" with 
   })
 }
 
+test "a silent visitor who never joins is sent away" with scenarios {
+  with_server(() => {
+    _ = send("visitor", "help\n")
+    wait(11m)
+    expect receive("visitor") == "You've been quiet for too long. Goodbye.\n"
+  })
+}
+
 test "a captain who stops reading is dropped, and doesn't hold up the others" with scenarios {
   with_server(() => {
     gather("hesper", ["ann", "bob"])

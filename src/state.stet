@@ -63,6 +63,8 @@ pub fn State.run(edit self, edit tx: Tx, id: ClientId, command: Command) fails R
   @deliver(edit tx, notices)
 }
 
+pub fn State.is_aboard(self, id: ClientId) -> Bool { @clients.at(id).ship is not none }
+
 pub fn State.has_output(self, id: ClientId) -> Bool { @clients.at(id).outbox.text != "" }
 
 pub fn State.take_outbox(edit self, id: ClientId) -> Outbox {
@@ -91,14 +93,14 @@ fn State.deliver(edit self, edit tx: Tx, notices: [Notice]) {
 fn State.ship_of(self, id: ClientId) -> Name { @clients.at(id).ship else fail Refusal.not_aboard }
 
 fn State.join(edit self, id: ClientId, ship: Name, name: Name) -> List<Notice> {
-  if @clients.at(id).ship is not none { fail Refusal.already_aboard }
+  if @is_aboard(id) { fail Refusal.already_aboard }
   notices = @crews.get_or_insert(ship, Crew(ship)).join(id, name)
   @clients.at_to_edit(id).ship = ship
   notices
 }
 
 fn State.rejoin(edit self, edit tx: Tx, id: ClientId, ship: Name, key: Str) -> List<Notice> {
-  if @clients.at(id).ship is not none { fail Refusal.already_aboard }
+  if @is_aboard(id) { fail Refusal.already_aboard }
   edit crew = @crews.get_to_edit(ship) else fail Refusal.wrong_key
   (notices, replaced) = crew.rejoin(id, key)
   @clients.at_to_edit(id).ship = ship

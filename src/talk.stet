@@ -10,7 +10,8 @@ import ./state { Shared, output_added }
 const max_line_size = 1000
 
 pub const options: listener.Options = listener.Options {
-  idle_timeout: forever,  // A captain may wait long for the others. TCP keepalive drops a dead one.
+  idle_timeout: 10m,  // This is lifted once a client has joined a ship.
+  read_timeout: 10m,
   shutdown_timeout: 4s,
   files_per_connection: 0,
   memory_per_connection: 128 << 10,
@@ -30,6 +31,11 @@ pub fn handle_connection(edit connection: listener.Connection) {
     outbox = shared_state.change(Shared, (state, _) => state.take_outbox(session.id))
     connection.send(outbox.text)
     if outbox.is_last { return }
+
+    // A captain may wait long for the others. TCP keepalive drops a dead one.
+    if shared_state.read(Shared, state => state.is_aboard(session.id)) {
+      connection.idle_timeout = forever
+    }
 
     connection.mark_idle()
     if next_line(edit connection, session.id) is some(line) { run_line(session.id, line) }
@@ -67,6 +73,7 @@ pub fn send_goodbye(socket: net.Conn, reason: listener.EndReason) {
   match reason {
     :full => _ = Net.write(socket, "The server is full. Try again later.\n")
     :draining => _ = Net.write(socket, "The server is shutting down.\n")
-    :idle | :too_long | :stopped(_) | :closed | :aborted => {}
+    :idle => _ = Net.write(socket, "You've been quiet for too long. Goodbye.\n")
+    :too_long | :stopped(_) | :closed | :aborted => {}
   }
 }
