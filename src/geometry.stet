@@ -157,16 +157,6 @@ proof fn gap_parts_points(
 
   shadow_is_within_reach(a, x, y, s, t, k)
   shadow_is_within_reach(b, x, y, u, v, k)
-  shadows_differ(
-    (b.center.x - a.center.x) * x + (b.center.y - a.center.y) * y,
-    a.exact_reach(x, y) + b.exact_reach(x, y),
-    k,
-  )
-}
-
-proof fn shadows_differ(distance: Int, reach: Int, k: Int) {
-  require k > 0
-  claim if distance.abs() * unit > reach { (k * unit * distance).abs() > k * reach }
 }
 
 proof fn shadow_is_within_reach(rect: Rect, x: Int, y: Int, s: Int, t: Int, k: Int) {
