@@ -18,3 +18,27 @@
 5. During a game only one captain may speak, and the radio goes round.
 6. The ship never ends up inside a pier, and every scrape is in the final account.
 7. A game starts with three to five captains.
+
+## Other rules that a player would notice
+
+- A captain may change their order until the last one is in. The others are told that a captain is
+  ready once, so changing an order can't be used as a signal.
+- A refused order leaves the earlier one standing, and only its sender hears of it.
+- The radio starts with the first captain to join, and moves on each turn in order of joining. Between
+  games, everyone may speak, and any captain may start.
+- Tugs give their whole effort at the start of a turn, from where the chart showed them. A tug needs
+  16 m out from the hull by 8 m along it, whether it pushes or pulls.
+- She bounces off a pier at a quarter of the speed at which she struck. If she's wedged between two
+  for a whole turn, she stops dead.
+- All the touches in one turn between one part of the hull and one pier are one scrape. Its damage
+  goes with the square of the speed, and is less if she can swing away: a square hit at 10 m/turn
+  holes her. Being holed outranks being berthed in the same turn.
+- A captain who leaves isn't waited for and doesn't get the radio. An order that they'd sealed stands,
+  and after that their tug rests. The game goes on even with fewer than three.
+- A seat is held for its key until the game ends. Rejoining closes the seat's old connection.
+- Nobody new can join during a game. Between games, anyone who knows a ship's name can.
+- A ship is forgotten when her last captain leaves, and nothing survives a restart.
+- Names are 1 to 20 letters, digits or dashes, and are shown in lower case. A line is at most 1000
+  bytes, with no control characters.
+- A connection is closed if it's silent for 10 minutes before joining or partway through a line, or if
+  it falls more than 64 KB behind in reading.

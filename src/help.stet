@@ -31,7 +31,9 @@ pub const commands: Str = """
   1.5 deg/turn at A D G J, 0.5 at B C H I, and 0.3 at E F K L. So push D 2 sends
   her to starboard and swings her bow that way, and push A 2 with it cancels the
   swing. She keeps 95% of her slide and 85% of her swing from turn to turn.
-  A tug needs 16 m of water. The chart shows a letter for each spot that has it.
+
+  On the chart, north is up, # is a pier, and a character is 4 m wide by 8 high.
+  A tug needs 16 m of water, and only the spots that have it get their letter.
 
   To win, end a turn with the whole hull in the dotted berth, and her slide and
   swing both under 1.0. You lose at 100% damage, or after 60 turns.
