@@ -26,6 +26,8 @@
 - A refused order leaves the earlier one standing, and only its sender hears of it.
 - The radio starts with the first captain to join, and moves on each turn in order of joining. Between
   games, everyone may speak, and any captain may start.
+- If the radio's holder leaves, the next captain who's there has it for the rest of that turn, and
+  keeps it for the next, which is their own. Coming back doesn't get the radio back.
 - Tugs give their whole effort at the start of a turn, from where the chart showed them. A tug needs
   16 m out from the hull by 8 m along it, whether it pushes or pulls.
 - She bounces off a pier at a quarter of the speed at which she struck. If she's wedged between two

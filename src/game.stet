@@ -12,9 +12,19 @@ type Seat { sealed: Order? = none, is_away: Bool = false }
 
 fn Seat.is_awaited(self) -> Bool { @sealed is none and not @is_away }
 
-pub type Game { pub readonly voyage: Voyage, seats: List<Seat>, pub readonly radio: Size = 0 }
+pub type Game {
+  pub readonly voyage: Voyage,
+  seats: List<Seat>,
+  pub readonly radio: Size = 0,
+  // Its holder got it partway through this turn, and keeps it for the next.
+  is_radio_early: Bool = false,
+}
   claim 3 <= @seats.size <= 5 and @radio < @seats.size
   claim every seat in @seats { @voyage.allows(seat.sealed else :rest) }
+  // The radio is never left with a captain who has gone, while another is there.
+  claim not @seats[@radio].is_away or @seats.all(seat => seat.is_away)
+  // Whoever else comes and goes, the radio can't miss a captain who stays.
+  claim every method { radio_misses_nobody(old self, self) }
 
 pub fn Game.new(harbor: Harbor, captains: Size) -> Game fails Refusal {
   claim succeeds == (3 <= captains <= 5)
@@ -47,23 +57,71 @@ pub fn Game.play_turn(edit self) -> List<Order>? {
       and @seats.all(seat => seat.sealed is none)
   }
 
-  claim if result is not none { is_next_present(@seats, old @radio, @radio) }
+  claim if result is not none {
+    not @is_radio_early
+      and if old @is_radio_early {
+        @radio == old @radio
+      } else {
+        is_next_present(@seats, old @radio, @radio)
+      }
+  }
 
   if @seats.any(seat => seat.is_awaited()) { return none }
   orders = @seats.map(seat => seat.sealed else :rest)
   @voyage.play(orders)
   for edit seat in @seats { seat.sealed = none }
-  @radio = next_present(@seats, @radio)
+  if not @is_radio_early { @radio = next_present(@seats, @radio) }
+  @is_radio_early = false
   orders
 }
 
 // A sealed order stands, but the radio moves on.
 pub fn Game.mark_away(edit self, seat: Size) {
+  claim if seat == old @radio {
+    is_next_present(@seats, seat, @radio)
+  } else {
+    @radio == old @radio
+  }
+
   @seats[seat].is_away = true
-  if seat == @radio { @radio = next_present(@seats, @radio) }
+  if seat == @radio {
+    @radio = next_present(@seats, @radio)
+    @is_radio_early = true
+  }
 }
 
-pub fn Game.mark_back(edit self, seat: Size) { @seats[seat].is_away = false }
+// Coming back never takes the radio from a captain who's there.
+pub fn Game.mark_back(edit self, seat: Size) {
+  claim if (old @seats).any(each => not each.is_away) { @radio == old @radio }
+
+  @seats[seat].is_away = false
+  if @seats[@radio].is_away {
+    @radio = seat
+    @is_radio_early = true
+  }
+}
+
+// The most turns that can be played before `seat` has the radio from the start of one.
+spec fn Game.wait_for_radio(self, seat: Int) -> Int {
+  places = if seat >= @radio { seat - @radio } else { seat + @seats.size - @radio }
+  if @is_radio_early { places + 1 } else { places }
+}
+
+// For a captain who stays, each turn shortens the wait and nothing lengthens it. It can only end as
+// a turn begins, and the radio is then theirs until that turn is played.
+spec fn radio_misses_nobody(before: Game, after: Game) -> Bool {
+  after.seats.size == before.seats.size and every seat in 0..before.seats.size {
+    was = before.wait_for_radio(seat)
+    now = after.wait_for_radio(seat)
+    before.seats[seat].is_away
+      or after.seats[seat].is_away
+      or if after.voyage.turns_played == before.voyage.turns_played {
+        now <= was and (now == 0) == (was == 0)
+      } else {
+        now < was or was == 0
+      }
+  }
+}
 
 // Going round the table from `current`, `next` is the first captain who's there. It can only be
 // `current` again if nobody else is.

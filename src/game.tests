@@ -48,9 +48,41 @@ test "a captain who's away isn't waited for, and doesn't get the radio" {
   game.seal(1, :rest)
   game.seal(3, :rest)
   expect game.play_turn() == [:work(:push, :a, 1), :rest, :rest, :rest]
+  expect game.radio == 1
+  game.rest_all()
   expect game.radio == 3
   game.rest_all()
   expect game.radio == 1
+}
+
+test "a captain who's left the radio just before a turn ends still has a turn with it" {
+  var game = Game(:quay, 4)
+  game.seal(1, :rest)
+  game.seal(2, :rest)
+  game.mark_away(0)
+  if each(true, false) { game.mark_away(3) }
+  game.rest_all()
+  expect game.radio == 1
+  game.rest_all()
+  expect game.radio == 2
+}
+
+test "a captain who comes back waits for the radio to come round" {
+  var game = Game(:quay, 3)
+  game.mark_away(0)
+  game.mark_back(0)
+  for holder in [1, 1, 2, 0, 1] {
+    expect game.radio == holder
+    game.rest_all()
+  }
+}
+
+test "the first captain back at an empty table has the radio" {
+  var game = Game(:quay, 3)
+  for seat in 0..3 { game.mark_away(seat) }
+  first = each(0..3)
+  game.mark_back(first)
+  expect game.radio == first
 }
 
 type Priority = Int where 0 <= it < 100
