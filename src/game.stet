@@ -28,6 +28,10 @@ pub type Game {
 
 pub fn Game.new(harbor: Harbor, captains: Size) -> Game fails Refusal {
   claim succeeds == (3 <= captains <= 5)
+  claim if succeeds {
+    result.seats.size == captains
+      and result.seats.all(seat => seat.sealed is none and not seat.is_away)
+  }
 
   if captains < min_captains { fail Refusal.too_few_captains }
   if captains > max_captains { fail Refusal.crew_full }
@@ -41,7 +45,12 @@ pub fn Game.is_awaited(self, seat: Size) -> Bool { @seats[seat].is_awaited() }
 pub fn Game.seal(edit self, seat: Size, order: Order) fails Refusal {
   claim succeeds == (old @voyage).allows(order)
   claim if fails { self == old self }
-  claim @voyage == old @voyage and @radio == old @radio
+  claim self == Game { ..old self, seats: @seats }
+
+  // The order goes in its own captain's seat, and no other seat changes.
+  claim if succeeds {
+    @seats == (old @seats).with_item_at(seat, Seat { ..(old @seats)[seat], sealed: order })
+  }
 
   if not @voyage.allows(order) { fail Refusal.no_water }
   @seats[seat].sealed = order
@@ -50,12 +59,15 @@ pub fn Game.seal(edit self, seat: Size, order: Order) fails Refusal {
 // If nobody is awaited, plays the turn and returns each seat's order. A captain who's away, and
 // left no order, rests.
 pub fn Game.play_turn(edit self) -> List<Order>? {
-  claim (result is none) == (old @seats).any(seat => seat.is_awaited())
+  claim (result is none) == (old @seats).any(seat => seat.sealed is none and not seat.is_away)
   claim if result is none { self == old self }
   claim if result is some(orders) {
     orders == (old @seats).map(seat => seat.sealed else :rest)
-      and @seats.all(seat => seat.sealed is none)
+      and @seats == (old @seats).map(seat => Seat { ..seat, sealed: none })
   }
+
+  // The orders that it returns are the ones that moved her.
+  claim if result is some(orders) { @voyage == (old @voyage).after(orders) }
 
   claim if result is not none {
     not @is_radio_early
@@ -77,6 +89,7 @@ pub fn Game.play_turn(edit self) -> List<Order>? {
 
 // A sealed order stands, but the radio moves on.
 pub fn Game.mark_away(edit self, seat: Size) {
+  claim only_presence_changes(old self, self, seat, true)
   claim if seat == old @radio {
     is_next_present(@seats, seat, @radio)
   } else {
@@ -92,6 +105,7 @@ pub fn Game.mark_away(edit self, seat: Size) {
 
 // Coming back never takes the radio from a captain who's there.
 pub fn Game.mark_back(edit self, seat: Size) {
+  claim only_presence_changes(old self, self, seat, false)
   claim if (old @seats).any(each => not each.is_away) { @radio == old @radio }
 
   @seats[seat].is_away = false
@@ -99,6 +113,13 @@ pub fn Game.mark_back(edit self, seat: Size) {
     @radio = seat
     @is_radio_early = true
   }
+}
+
+// Leaving or coming back doesn't touch the ship, any order or anyone else's seat.
+spec fn only_presence_changes(before: Game, after: Game, seat: Size, is_away: Bool) -> Bool {
+  was = before.seats.get(seat) else return false
+  after.voyage == before.voyage
+    and after.seats == before.seats.with_item_at(seat, Seat { ..was, is_away })
 }
 
 // The most turns that can be played before `seat` has the radio from the start of one.

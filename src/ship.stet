@@ -57,6 +57,15 @@ pub fn Ship.sail(edit self, harbor: Harbor, effort: Effort) -> List<Blow> {
   blows
 }
 
+pub data Passage { ship: Ship, blows: List<Blow> }
+
+// `sail`, in a form that claims can call.
+pub fn Ship.sailed(self, harbor: Harbor, effort: Effort) -> Passage {
+  var ship = copy self
+  blows = ship.sail(harbor, effort)
+  Passage { ship, blows }
+}
+
 fn Ship.accelerate(edit self, effort: Effort) {
   claim if effort == Effort {} { self == old self }
 

@@ -51,10 +51,21 @@ pub fn Voyage.allows(self, order: Order) -> Bool {
 pub fn Voyage.play(edit self, orders: [Order]) {
   proved require every order in orders { @allows(order) }
   claim @scrapes.starts_with(old @scrapes)
+  claim @ship == (old @ship).sailed(@harbor, combined(orders)).ship
+  claim @harbor == old @harbor and @turns_played == old @turns_played + 1
 
   blows = @ship.sail(@harbor, combined(orders))
   @turns_played += 1
   @scrapes.append(scrapes_from(blows, @turns_played, orders))
+}
+
+// `play`, in a form that claims can call.
+pub fn Voyage.after(self, orders: [Order]) -> Voyage {
+  proved require every order in orders { @allows(order) }
+
+  var voyage = copy self
+  voyage.play(orders)
+  voyage
 }
 
 fn scrapes_from(blows: [Blow], turn: Int, orders: [Order]) -> List<Scrape> {
