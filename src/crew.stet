@@ -20,12 +20,58 @@ type Captain { name: Name, key: Text, client: ClientId }
 // A captain's place in the list is their seat in the game, so the list doesn't change during one.
 pub type Crew { ship: Name, captains: List<Captain> = [], game: Game? = none }
   claim @captains.size <= max_captains
+  // Captains and seats match one to one, and no two captains share a name or a connection.
+  claim if @game is some(game) { game.seat_count() == @captains.size }
+  claim are_distinct(@captains)
+  // While a game goes on, each seat stays with the same name and key.
+  claim every method {
+    if old @game is not none and @game is not none { keep_their_seats(old @captains, @captains) }
+  }
+
+spec fn are_distinct(captains: [Captain]) -> Bool {
+  every seat, captain in captains {
+    every earlier in 0..seat {
+      captains[earlier].name != captain.name and captains[earlier].client != captain.client
+    }
+  }
+}
+
+spec fn keep_their_seats(before: [Captain], after: [Captain]) -> Bool {
+  after.size == before.size and every seat, captain in before {
+    after[seat].name == captain.name and after[seat].key == captain.key
+  }
+}
+
+// The captain has joined or rejoined on that connection, and hasn't left since.
+spec fn Crew.is_here(self, captain: Captain) -> Bool {
+  any seat in 0..@captains.size { @captains[seat] == captain and @is_present(seat) }
+}
+
+spec fn Crew.has_same_company(self, other: Crew) -> Bool {
+  every captain: Captain { @is_here(captain) == other.is_here(captain) }
+}
 
 pub fn Crew.new(take ship: Name) -> Crew { Crew { ship } }
 
-pub fn Crew.is_deserted(self) -> Bool { @present().is_empty() }
+pub fn Crew.is_deserted(self) -> Bool {
+  claim result == every seat in 0..@captains.size { not @is_present(seat) }
+
+  @present().is_empty()
+}
 
 pub fn Crew.join(edit self, client: ClientId, take name: Name) -> List<Notice> fails Refusal {
+  require @captains.all(captain => captain.client != client)
+  claim succeeds
+    == (old @game is none
+      and old @captains.size < 5
+      and (old @captains).all(captain => captain.name != name))
+  claim if succeeds {
+    @captains.last() is some(added)
+      and added.name == name
+      and added.client == client
+      and @captains == old @captains + [added]
+  }
+
   if @game is not none { fail Refusal.under_way }
   if @captains.any(captain => captain.name == name) { fail Refusal.name_taken }
   if @captains.size >= max_captains { fail Refusal.crew_full }
@@ -39,6 +85,17 @@ pub fn Crew.join(edit self, client: ClientId, take name: Name) -> List<Notice> f
 // Also returns the connection that held the seat, if that's still open. A dead one can look so.
 pub fn Crew.rejoin(edit self, client: ClientId, key: Str) -> (List<Notice>, ClientId?)
     fails Refusal {
+  require @captains.all(captain => captain.client != client)
+  claim succeeds == (old @captains).any(captain => captain.key == key)
+
+  // The new connection gets the seat that has this key, and no other seat changes.
+  claim if (old @captains).find_where(captain => captain.key == key) is some(own) {
+    @captains == (old @captains).with_item_at(own, Captain { ..(old @captains)[own], client })
+      and every seat in 0..@captains.size {
+        @is_present(seat) == (seat == own or (old self).is_present(seat))
+      }
+  }
+
   seat = @captains.find_where(captain => sha256.constant_time_eq(captain.key, key))
     else fail Refusal.wrong_key
   replaced: ClientId? = if @is_present(seat) { @captains[seat].client } else { none }
@@ -51,6 +108,11 @@ pub fn Crew.rejoin(edit self, client: ClientId, key: Str) -> (List<Notice>, Clie
 }
 
 pub fn Crew.leave(edit self, client: ClientId) -> List<Notice> {
+  // This captain goes and the others stay, even if that ends the game.
+  claim every captain: Captain {
+    @is_here(captain) == ((old self).is_here(captain) and captain.client != client)
+  }
+
   seat = @seat_of(client)
   names = @names()
   edit game = @game else {
@@ -66,6 +128,10 @@ pub fn Crew.leave(edit self, client: ClientId) -> List<Notice> {
 }
 
 pub fn Crew.start(edit self, harbor: Harbor) -> List<Notice> fails Refusal {
+  claim succeeds == (old @game is none and 3 <= old @captains.size <= 5)
+  claim if succeeds { @game is not none }
+  claim @has_same_company(old self)
+
   if @game is not none { fail Refusal.under_way }
   game = Game(harbor, @captains.size)
   opening = report.turn_opening(game, @names())
@@ -75,6 +141,8 @@ pub fn Crew.start(edit self, harbor: Harbor) -> List<Notice> fails Refusal {
 
 // The others only hear of a captain's first order, or changing it could be used to signal to them.
 pub fn Crew.give_order(edit self, client: ClientId, order: Order) -> List<Notice> fails Refusal {
+  claim @has_same_company(old self)
+
   seat = @seat_of(client)
   edit game = @game else fail Refusal.no_game
   is_first = game.is_awaited(seat)
@@ -106,6 +174,8 @@ pub fn Crew.show_chart(self, client: ClientId) -> List<Notice> fails Refusal {
 
 // Plays the turn if nobody is awaited, and ends the game if that decides it.
 fn Crew.advance(edit self) -> List<Notice> {
+  claim @has_same_company(old self)
+
   names = @names()
   edit game = @game else return []
   orders = game.play_turn() else return []
@@ -122,6 +192,8 @@ fn Crew.advance(edit self) -> List<Notice> {
 }
 
 fn Crew.seat_of(self, client: ClientId) -> Size {
+  claim result < @captains.size and @captains[result].client == client
+
   @captains.find_where(captain => captain.client == client) else panic("the client isn't aboard")
 }
 
@@ -130,6 +202,9 @@ fn Crew.names(self) -> List<Text> { @captains.map(captain => "{captain.name}") }
 fn Crew.is_present(self, seat: Size) -> Bool { not (@game is some(game) and game.is_away(seat)) }
 
 fn Crew.present(self) -> List<Captain> {
+  claim every captain: Captain { result.has(captain) == @is_here(captain) }
+  claim are_distinct(result)
+
   @captains.filter(captain => @is_present(@seat_of(captain.client)))
 }
 

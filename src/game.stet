@@ -38,6 +38,8 @@ pub fn Game.new(harbor: Harbor, captains: Size) -> Game fails Refusal {
   Game { voyage: Voyage(harbor), seats: List.filled(captains, Seat {}) }
 }
 
+pub spec fn Game.seat_count(self) -> Int { @seats.size }
+
 pub fn Game.is_away(self, seat: Size) -> Bool { @seats[seat].is_away }
 pub fn Game.is_awaited(self, seat: Size) -> Bool { @seats[seat].is_awaited() }
 
