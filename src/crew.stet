@@ -1,5 +1,7 @@
 // The captains of one ship, between games and during one. Each method returns what the connected
 // players are to be told.
+part crew_terms
+
 import codec
 import sha256
 import ./command { Name }
@@ -8,6 +10,7 @@ import ./harbor { Harbor }
 import ./refusal { Refusal }
 import ./report
 import ./tug { Order }
+import ./voyage { Voyage }
 
 // Identifies a connection. An id is never used again.
 pub type ClientId = Int
@@ -27,29 +30,6 @@ pub type Crew { ship: Name, captains: List<Captain> = [], game: Game? = none }
   claim every method {
     if old @game is not none and @game is not none { keep_their_seats(old @captains, @captains) }
   }
-
-spec fn are_distinct(captains: [Captain]) -> Bool {
-  every seat, captain in captains {
-    every earlier in 0..seat {
-      captains[earlier].name != captain.name and captains[earlier].client != captain.client
-    }
-  }
-}
-
-spec fn keep_their_seats(before: [Captain], after: [Captain]) -> Bool {
-  after.size == before.size and every seat, captain in before {
-    after[seat].name == captain.name and after[seat].key == captain.key
-  }
-}
-
-// The captain has joined or rejoined on that connection, and hasn't left since.
-spec fn Crew.is_here(self, captain: Captain) -> Bool {
-  any seat in 0..@captains.size { @captains[seat] == captain and @is_present(seat) }
-}
-
-spec fn Crew.has_same_company(self, other: Crew) -> Bool {
-  every captain: Captain { @is_here(captain) == other.is_here(captain) }
-}
 
 pub fn Crew.new(take ship: Name) -> Crew { Crew { ship } }
 
@@ -113,6 +93,15 @@ pub fn Crew.leave(edit self, client: ClientId) -> List<Notice> {
     @is_here(captain) == ((old self).is_here(captain) and captain.client != client)
   }
 
+  // Those who stay aren't kept waiting for this captain, and aren't played without.
+  claim if old @game is some(game) and not @is_deserted() {
+    if are_others_ready(game, (old self).seat_of(client)) {
+      @has_played(game.voyage, game.sealed_orders(), (old self).names(), result)
+    } else {
+      @is_waiting(game.voyage, game.sealed_orders())
+    }
+  }
+
   seat = @seat_of(client)
   names = @names()
   edit game = @game else {
@@ -141,7 +130,20 @@ pub fn Crew.start(edit self, harbor: Harbor) -> List<Notice> fails Refusal {
 
 // The others only hear of a captain's first order, or changing it could be used to signal to them.
 pub fn Crew.give_order(edit self, client: ClientId, order: Order) -> List<Notice> fails Refusal {
+  claim succeeds == (old @game is some(game) and game.voyage.allows(order))
+  claim if fails { self == old self }
   claim @has_same_company(old self)
+
+  // The order goes in its sender's seat, and the turn is played just when it's the last one in.
+  claim if succeeds and old @game is some(game) {
+    seat = (old self).seat_of(client)
+    sealed = game.sealed_orders().with_item_at(seat, order)
+    if are_others_ready(game, seat) {
+      @has_played(game.voyage, sealed, (old self).names(), result)
+    } else {
+      @is_waiting(game.voyage, sealed)
+    }
+  }
 
   seat = @seat_of(client)
   edit game = @game else fail Refusal.no_game
@@ -175,6 +177,12 @@ pub fn Crew.show_chart(self, client: ClientId) -> List<Notice> fails Refusal {
 // Plays the turn if nobody is awaited, and ends the game if that decides it.
 fn Crew.advance(edit self) -> List<Notice> {
   claim @has_same_company(old self)
+  claim if old @game is some(game)
+      and every seat in 0..game.seat_count() { not game.is_awaited(seat) } {
+    @has_played(game.voyage, game.sealed_orders(), (old self).names(), result)
+  } else {
+    self == old self and result.is_empty()
+  }
 
   names = @names()
   edit game = @game else return []
@@ -197,7 +205,12 @@ fn Crew.seat_of(self, client: ClientId) -> Size {
   @captains.find_where(captain => captain.client == client) else panic("the client isn't aboard")
 }
 
-fn Crew.names(self) -> List<Text> { @captains.map(captain => "{captain.name}") }
+fn Crew.names(self) -> List<Text> {
+  claim result.size == @captains.size
+    and every seat, name in result { name == @captains[seat].name }
+
+  @captains.map(captain => "{captain.name}")
+}
 
 fn Crew.is_present(self, seat: Size) -> Bool { not (@game is some(game) and game.is_away(seat)) }
 
@@ -209,5 +222,7 @@ fn Crew.present(self) -> List<Captain> {
 }
 
 fn Crew.tell_all(self, text: Str) -> List<Notice> {
+  claim @tells_everyone(result, text)
+
   @present().map(captain => Notice { to: captain.client, text })
 }

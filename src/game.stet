@@ -40,6 +40,9 @@ pub fn Game.new(harbor: Harbor, captains: Size) -> Game fails Refusal {
 
 pub spec fn Game.seat_count(self) -> Int { @seats.size }
 
+// Only claims can call this, so it gives nothing away.
+pub spec fn Game.sealed_orders(self) -> [Order?] { @seats.map(seat => seat.sealed) }
+
 pub fn Game.is_away(self, seat: Size) -> Bool { @seats[seat].is_away }
 pub fn Game.is_awaited(self, seat: Size) -> Bool { @seats[seat].is_awaited() }
 
