@@ -52,6 +52,7 @@ pub table Harbor.berth(self) -> Rect {
 // The first pier that `rect` touches.
 pub fn Harbor.obstacle(self, rect: Rect) -> Pier? {
   claim (result is none) == @is_open_water(rect)
+  claim if result is some(pier) { @piers().has(pier) and not rect.is_apart_from(pier.rect) }
 
   @piers().first_where(pier => not rect.is_apart_from(pier.rect))
 }

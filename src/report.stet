@@ -22,6 +22,8 @@ pub fn turn_played(voyage: Voyage, orders: [Order], names: [Text]) -> Text {
 }
 
 pub fn ending(voyage: Voyage, outcome: Outcome, names: [Text]) -> Text {
+  claim has_in_order(result, voyage.scrapes.map(describe))
+
   turns = voyage.turns_played.with_noun("turn", "turns")
   verdict = match outcome {
     :berthed => "All fast! She's berthed after {turns}, with {voyage.damage()}% damage.\n"
@@ -29,19 +31,31 @@ pub fn ending(voyage: Voyage, outcome: Outcome, names: [Text]) -> Text {
     :out_of_tide => "The tide has gone, and she's aground after {turns}.\n"
   }
 
-  "\n=== The end ===\n"
-    + chart.draw(voyage)
-    + verdict
-    + account(voyage.scrapes, names)
-    + "Type start to play again, and name a harbor if you like: quay, mole or dock.\n"
+  summary = "\n=== The end ===\n" + chart.draw(voyage) + verdict
+  scrapes = account(voyage.scrapes, names)
+  advice = "Type start to play again, and name a harbor if you like: quay, mole or dock.\n"
+  proof longer_text_has_them(summary, scrapes, advice, voyage.scrapes.map(describe))
+  summary + scrapes + advice
 }
 
 fn account(scrapes: [Scrape], names: [Text]) -> Text {
+  claim has_in_order(result, scrapes.map(describe))
+
   if scrapes.is_empty() { return "Not a scratch on her.\n" }
   var text = "The harbor master's account, of {scrapes.size.with_noun("scrape", "scrapes")}:\n"
-  for turn in scrapes.chunks_by(scrape => scrape.turn) {
-    text.add("  Turn {turn[0].turn}: {who_did_what(turn[0].orders, names)}.\n")
-    for scrape in turn { text.add("    {describe(scrape)}\n") }
+  lines = scrapes.map(describe)
+  for at, scrape in scrapes {
+    invariant has_in_order(text, lines[..at])
+
+    spec earlier = text
+    if at == 0 or scrapes[at - 1].turn != scrape.turn {
+      text.add("  Turn {scrape.turn}: {who_did_what(scrape.orders, names)}.\n")
+    }
+
+    text.add("    ")
+    proof longer_text_has_them([], earlier, text.bytes[earlier.size..], lines[..at])
+    proof one_more_in_order(text, lines, at, "\n")
+    text.add("{lines[at]}\n")
   }
 
   text
@@ -59,4 +73,36 @@ fn describe(scrape: Scrape) -> Text {
 
 fn who_did_what(orders: [Order], names: [Text]) -> Text {
   List.filled_by(orders.size, seat => "{names[seat]} {orders[seat].words()}").join(", ")
+}
+
+// Each piece has a place of its own in the text, so two scrapes that read alike are both there.
+spec fn has_in_order(text: [u8], pieces: [Text]) -> Bool {
+  last = pieces.last() else return true
+  any at in 0..=text.size {
+    appears_at(text, last, at) and has_in_order(text[..at], pieces[..pieces.size - 1])
+  }
+}
+
+proof fn one_more_in_order(text: [u8], pieces: [Text], at: Size, suffix: [u8]) {
+  require at < pieces.size, has_in_order(text, pieces[..at])
+  claim has_in_order(text + pieces[at].bytes + suffix, pieces[..at + 1])
+
+  whole = text + pieces[at].bytes + suffix
+  prove appears_at(whole, pieces[at], text.size) and whole[..text.size] == text
+}
+
+proof fn longer_text_has_them(prefix: [u8], text: [u8], suffix: [u8], pieces: [Text]) {
+  require has_in_order(text, pieces)
+  claim has_in_order(prefix + text + suffix, pieces)
+
+  last = pieces.last() else return
+  rest = pieces[..pieces.size - 1]
+  whole = prefix + text + suffix
+  prove every at in 0..=text.size {
+    if appears_at(text, last, at) and has_in_order(text[..at], rest) { has_in_order(whole, pieces) }
+  } by {
+    longer_text_has_them(prefix, text[..at], [], rest)
+    prove appears_at(whole, last, prefix.size + at)
+    prove whole[..prefix.size + at] == prefix + text[..at]
+  }
 }

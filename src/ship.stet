@@ -43,6 +43,11 @@ pub fn Ship.hull(self) -> Rect {
 pub fn Ship.sail(edit self, harbor: Harbor, effort: Effort) -> List<Blow> {
   claim if harbor.is_open_water((old self).hull()) { harbor.is_open_water(@hull()) }
 
+  // It returns the blow of every step that had one.
+  claim every Ship.step(_, _) returned touch {
+    if touch is some(blow) { result.has(blow) }
+  }
+
   @accelerate(effort)
   var blows = List<Blow>()
   for _ in 0..steps_per_turn {
@@ -78,20 +83,32 @@ fn Ship.accelerate(edit self, effort: Effort) {
 fn Ship.step(edit self, harbor: Harbor) -> Blow? {
   claim @hull() == (old self).hull() or harbor.is_open_water(@hull())
 
-  next = Ship {
-    ..self,
-    position: @position.plus(@velocity.scaled(1, steps_per_turn)),
-    heading: @heading + @spin / steps_per_turn,
+  // A pier never changes her course without a blow, and a blow names a pier that was in her way.
+  claim match result {
+    none => self == (old self).coasted() and harbor.is_open_water(@hull())
+    some(blow) => any pier in harbor.piers() {
+      pier.name == blow.pier and not (old self).coasted().hull().is_apart_from(pier.rect)
+    }
   }
 
+  next = @coasted()
   if harbor.obstacle(next.hull()) is some(pier) { return @bounce(pier, next.hull()) }
   self = next
   none
 }
 
+// Where one step takes her, if nothing is in the way.
+fn Ship.coasted(self) -> Ship {
+  Ship {
+    ..self,
+    position: @position.plus(@velocity.scaled(1, steps_per_turn)),
+    heading: @heading + @spin / steps_per_turn,
+  }
+}
+
 // She comes off at a quarter of the speed at which she struck.
 fn Ship.bounce(edit self, pier: Pier, blocked_hull: Rect) -> Blow {
-  claim @position == old @position and @heading == old @heading
+  claim @position == old @position and @heading == old @heading and result.pier == pier.name
 
   point = contact_point(blocked_hull, pier.rect)
   normal = contact_normal(@hull(), pier.rect)

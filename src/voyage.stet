@@ -34,6 +34,8 @@ pub type Voyage {
   pub readonly scrapes: List<Scrape> = [],
 }
   claim @harbor.is_open_water(@ship.hull())
+  // A scrape that has been recorded is never changed or lost.
+  claim every method { @scrapes.starts_with(old @scrapes) }
 
 pub fn Voyage.new(harbor: Harbor) -> Voyage {
   entering = ship.entering(harbor)
@@ -50,9 +52,14 @@ pub fn Voyage.allows(self, order: Order) -> Bool {
 
 pub fn Voyage.play(edit self, orders: [Order]) {
   proved require every order in orders { @allows(order) }
-  claim @scrapes.starts_with(old @scrapes)
   claim @ship == (old @ship).sailed(@harbor, combined(orders)).ship
   claim @harbor == old @harbor and @turns_played == old @turns_played + 1
+  claim account_for(
+    @scrapes[old @scrapes.size..],
+    (old @ship).sailed(@harbor, combined(orders)).blows,
+    @turns_played,
+    orders,
+  )
 
   blows = @ship.sail(@harbor, combined(orders))
   @turns_played += 1
@@ -68,9 +75,29 @@ pub fn Voyage.after(self, orders: [Order]) -> Voyage {
   voyage
 }
 
+// Every blow is in a scrape, every scrape comes from a blow, and none of their energy is lost.
+spec fn account_for(scrapes: [Scrape], blows: [Blow], turn: Int, orders: [Order]) -> Bool {
+  (every blow in blows {
+    any scrape in scrapes { scrape.is_where(blow) and scrape.speed >= blow.speed }
+  })
+    and (every scrape in scrapes {
+      any blow in blows { scrape.is_where(blow) and scrape.speed == blow.speed }
+    })
+    and (every scrape in scrapes { scrape.turn == turn and scrape.orders == orders })
+    and scrapes.sum(scrape => scrape.energy) == blows.sum(blow => blow.energy)
+}
+
+spec fn Scrape.is_where(self, blow: Blow) -> Bool {
+  @pier == blow.pier and @part == hull_part(blow.point)
+}
+
 fn scrapes_from(blows: [Blow], turn: Int, orders: [Order]) -> List<Scrape> {
+  claim account_for(result, blows, turn, orders)
+
   var scrapes = List<Scrape>()
-  for Blow { pier, point, speed, energy } in blows {
+  for at, Blow { pier, point, speed, energy } in blows {
+    invariant account_for(scrapes, blows[..at], turn, orders)
+
     part = hull_part(point)
     if edit scrapes.first_where(known => known.pier == pier and known.part == part)
         is some(scrape) {
