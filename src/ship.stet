@@ -1,8 +1,8 @@
 // How the ship moves: the tugs change her momentum at the start of a turn, she coasts through it in
 // small steps, and she bounces off any pier in her way.
 import ./geometry { Rect, Vector, direction, from_degrees, meter, meters, unit }
-import ./harbor { Harbor, Pier }
-import ./tug { Effort }
+import ./harbor { Harbor, Pier, tug_position }
+import ./tug { Effort, Spot }
 
 const half_length = 40 * meter
 const half_beam = 10 * meter
@@ -134,4 +134,33 @@ fn contact_normal(hull: Rect, pier: Rect) -> Vector {
   pier_axis = pier.best_axis(hull)
   hull_axis = hull.best_axis(pier).reversed()
   if pier.gap(hull, pier_axis) >= pier.gap(hull, hull_axis) { pier_axis } else { hull_axis }
+}
+
+// At every spot and heading, a tug's water begins at the hull, and reaches 16 m out from it and 4 m
+// along it each way. The figures are written out, so that they don't share a slip with the code.
+pub proof fn tug_lies_against_the_hull(ship: Ship, spot: Spot) {
+  claim if ship.hull() returns hull and tug_position(hull, spot) returns tug {
+    lies_against(hull, spot, tug)
+  }
+}
+
+spec fn lies_against(hull: Rect, spot: Spot, tug: Rect) -> Bool {
+  (ahead, to_port) = match spot.side {
+    :port => (spot.ahead * 1000, hull.half_width + 8000)
+    :starboard => (spot.ahead * 1000, -hull.half_width - 8000)
+    :bow => (hull.half_length + 8000, spot.to_port * 1000)
+    :stern => (-hull.half_length - 8000, spot.to_port * 1000)
+  }
+
+  is_square_on = if spot.side is :port | :starboard {
+    tug.half_length == 4000 and tug.half_width == 8000 and ahead.abs() < hull.half_length
+  } else {
+    tug.half_length == 8000 and tug.half_width == 4000 and to_port.abs() < hull.half_width
+  }
+
+  // Its center is rounded, by less than a millimeter each way.
+  is_square_on
+    and tug.facing == hull.facing
+    and (tug.center.x * unit - hull.point_x(ahead, to_port, 1)).abs() < unit
+    and (tug.center.y * unit - hull.point_y(ahead, to_port, 1)).abs() < unit
 }

@@ -1,6 +1,6 @@
 // One attempt to berth the ship: where she is, what she has scraped, and how it ends.
 import ./geometry { Vector, from_degrees, meter }
-import ./harbor { Harbor }
+import ./harbor { Harbor, tug_position }
 import ./ship { Blow, Ship }
 import ./tug { Order, combined }
 
@@ -44,6 +44,13 @@ pub fn Voyage.new(harbor: Harbor) -> Voyage {
 }
 
 pub fn Voyage.allows(self, order: Order) -> Bool {
+  claim result
+    == if order is :work(_, spot, _) {
+      @harbor.is_open_water(tug_position(@ship.hull(), spot))
+    } else {
+      true
+    }
+
   match order {
     :rest => true
     :work(_, spot, _) => @harbor.has_water(@ship.hull(), spot)
