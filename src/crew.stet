@@ -1,11 +1,11 @@
 // The captains of one ship, between games and during one. Each method returns what the connected
 // players are to be told.
-part crew_terms
+part crew_terms, secrecy
 
 import codec
 import sha256
-import ./command { Name }
-import ./game { Game, max_captains }
+import ./command { Command, Name }
+import ./game { Game, comes_back, max_captains, only_order_changes, orders_change_no_roll_call }
 import ./harbor { Harbor }
 import ./refusal { Refusal }
 import ./report
@@ -45,6 +45,8 @@ pub fn Crew.join(edit self, client: ClientId, take name: Name) -> List<Notice> f
     == (old @game is none
       and old @captains.size < 5
       and (old @captains).all(captain => captain.name != name))
+  claim if old @game is not none { fails :under_way }
+  claim if fails { self == old self }
   claim if succeeds {
     @captains.last() is some(added)
       and added.name == name
@@ -67,10 +69,12 @@ pub fn Crew.rejoin(edit self, client: ClientId, key: Str) -> (List<Notice>, Clie
     fails Refusal {
   require @captains.all(captain => captain.client != client)
   claim succeeds == (old @captains).any(captain => captain.key == key)
+  claim if fails { self == old self }
 
   // The new connection gets the seat that has this key, and no other seat changes.
   claim if (old @captains).find_where(captain => captain.key == key) is some(own) {
     @captains == (old @captains).with_item_at(own, Captain { ..(old @captains)[own], client })
+      and (if old @game is some(game) { @game is some(now) and comes_back(game, now, own) })
       and every seat in 0..@captains.size {
         @is_present(seat) == (seat == own or (old self).is_present(seat))
       }
@@ -128,9 +132,9 @@ pub fn Crew.start(edit self, harbor: Harbor) -> List<Notice> fails Refusal {
   @tell_all("The {@ship} is coming in. Your task: {harbor.task}.\n{opening}")
 }
 
-// The others only hear of a captain's first order, or changing it could be used to signal to them.
 pub fn Crew.give_order(edit self, client: ClientId, order: Order) -> List<Notice> fails Refusal {
   claim succeeds == (old @game is some(game) and game.voyage.allows(order))
+  claim if fails and old @game is not none { fails :no_water }
   claim if fails { self == old self }
   claim @has_same_company(old self)
 
@@ -141,7 +145,10 @@ pub fn Crew.give_order(edit self, client: ClientId, order: Order) -> List<Notice
     if are_others_ready(game, seat) {
       @has_played(game.voyage, sealed, (old self).names(), result)
     } else {
-      @is_waiting(game.voyage, sealed)
+      @captains == old @captains
+        and @game is some(now)
+        and only_order_changes(game, now, seat, order)
+        and result == acknowledge(@captains[seat], order, game.is_awaited(seat), @present())
     }
   }
 
@@ -149,13 +156,23 @@ pub fn Crew.give_order(edit self, client: ClientId, order: Order) -> List<Notice
   edit game = @game else fail Refusal.no_game
   is_first = game.is_awaited(seat)
   game.seal(seat, order)
-
-  var notices: List<Notice> = [Notice { to: client, text: "Sealed: {order.words()}.\n" }]
-  if is_first {
-    notices += @tell_all("{@captains[seat].name} is ready.\n").filter(notice => notice.to != client)
-  }
-
+  notices = acknowledge(@captains[seat], order, is_first, @present())
   notices + @advance()
+}
+
+// The others only hear of a captain's first order, or changing it could be used to signal to them.
+fn acknowledge(sender: Captain, order: Order, is_first: Bool, present: [Captain]) -> List<Notice> {
+  claim result.filter(notice => notice.to != sender.client)
+    == if is_first { announce_ready(sender, present) } else { [] }
+
+  var notices: List<Notice> = [Notice { to: sender.client, text: "Sealed: {order.words()}.\n" }]
+  if is_first { notices += announce_ready(sender, present) }
+  notices
+}
+
+fn announce_ready(sender: Captain, present: [Captain]) -> List<Notice> {
+  others = present.filter(captain => captain.client != sender.client)
+  others.map(captain => Notice { to: captain.client, text: "{sender.name} is ready.\n" })
 }
 
 pub fn Crew.say(self, client: ClientId, message: Str) -> List<Notice> fails Refusal {
@@ -216,9 +233,10 @@ fn Crew.is_present(self, seat: Size) -> Bool { not (@game is some(game) and game
 
 fn Crew.present(self) -> List<Captain> {
   claim every captain: Captain { result.has(captain) == @is_here(captain) }
-  claim are_distinct(result)
+  claim are_distinct(result) and result.size <= @captains.size
 
-  @captains.filter(captain => @is_present(@seat_of(captain.client)))
+  game = @game else return @captains
+  game.present_seats().map(seat => @captains[seat])
 }
 
 fn Crew.tell_all(self, text: Str) -> List<Notice> {

@@ -43,19 +43,53 @@ pub spec fn Game.seat_count(self) -> Int { @seats.size }
 // Only claims can call this, so it gives nothing away.
 pub spec fn Game.sealed_orders(self) -> [Order?] { @seats.map(seat => seat.sealed) }
 
+// The same captains have sealed an order in both games, but the orders may be any at all.
+pub spec fn Game.differs_only_in_orders(self, other: Game) -> Bool {
+  @voyage == other.voyage
+    and @radio == other.radio
+    and @is_radio_early == other.is_radio_early
+    and @seats.size == other.seats.size
+    and every at, seat in @seats {
+      seat.is_away == other.seats[at].is_away
+        and (seat.sealed is none) == (other.seats[at].sealed is none)
+    }
+}
+
 pub fn Game.is_away(self, seat: Size) -> Bool { @seats[seat].is_away }
 pub fn Game.is_awaited(self, seat: Size) -> Bool { @seats[seat].is_awaited() }
+
+pub fn Game.present_seats(self) -> List<Size> { positions(@seats.map(seat => not seat.is_away)) }
+pub fn Game.awaited_seats(self) -> List<Size> { positions(@seats.map(seat => seat.is_awaited())) }
+
+fn positions(flags: [Bool]) -> List<Size> {
+  claim result.size <= flags.size
+  claim every at: Size { result.has(at) == (flags.get(at) == true) }
+  claim every later in 0..result.size {
+    every earlier in 0..later { result[earlier] < result[later] }
+  }
+
+  var found = List<Size>()
+  for at, is_set in flags {
+    if is_set { found.push(at) }
+  }
+
+  found
+}
+
+pub proof fn orders_change_no_roll_call(one: Game, other: Game) {
+  require one.differs_only_in_orders(other)
+  claim one.present_seats() == other.present_seats()
+  claim one.awaited_seats() == other.awaited_seats()
+
+  prove one.seats.map(seat => not seat.is_away) == other.seats.map(seat => not seat.is_away)
+  prove one.seats.map(seat => seat.is_awaited()) == other.seats.map(seat => seat.is_awaited())
+}
 
 // Replaces any order that the captain has already given in this turn.
 pub fn Game.seal(edit self, seat: Size, order: Order) fails Refusal {
   claim succeeds == (old @voyage).allows(order)
   claim if fails { self == old self }
-  claim self == Game { ..old self, seats: @seats }
-
-  // The order goes in its own captain's seat, and no other seat changes.
-  claim if succeeds {
-    @seats == (old @seats).with_item_at(seat, Seat { ..(old @seats)[seat], sealed: order })
-  }
+  claim if succeeds { only_order_changes(old self, self, seat, order) }
 
   if not @voyage.allows(order) { fail Refusal.no_water }
   @seats[seat].sealed = order
@@ -108,16 +142,37 @@ pub fn Game.mark_away(edit self, seat: Size) {
   }
 }
 
-// Coming back never takes the radio from a captain who's there.
 pub fn Game.mark_back(edit self, seat: Size) {
-  claim only_presence_changes(old self, self, seat, false)
-  claim if (old @seats).any(each => not each.is_away) { @radio == old @radio }
+  claim comes_back(old self, self, seat)
 
-  @seats[seat].is_away = false
   if @seats[@radio].is_away {
     @radio = seat
     @is_radio_early = true
   }
+
+  @seats[seat].is_away = false
+}
+
+// The order goes in its own captain's seat, and nothing else changes.
+pub spec fn only_order_changes(before: Game, after: Game, seat: Size, order: Order) -> Bool {
+  was = before.seats.get(seat) else return false
+  after.seats == before.seats.with_item_at(seat, Seat { ..was, sealed: order })
+    and after.voyage == before.voyage
+    and after.has_same_radio(before)
+}
+
+spec fn Game.has_same_radio(self, other: Game) -> Bool {
+  @radio == other.radio and @is_radio_early == other.is_radio_early
+}
+
+// Coming back never takes the radio from a captain who's there.
+pub spec fn comes_back(before: Game, after: Game, seat: Size) -> Bool {
+  only_presence_changes(before, after, seat, false)
+    and if before.seats[before.radio].is_away {
+      after.radio == seat and after.is_radio_early
+    } else {
+      after.has_same_radio(before)
+    }
 }
 
 // Leaving or coming back doesn't touch the ship, any order or anyone else's seat.

@@ -5,11 +5,7 @@ import ./tug { Order }
 import ./voyage { Outcome, Scrape, Voyage }
 
 pub fn turn_opening(game: Game, names: [Text]) -> Text {
-  var awaited = List<Text>()
-  for seat, name in names {
-    if game.is_awaited(seat) { awaited.push(name) }
-  }
-
+  awaited = game.awaited_seats().map(seat => names[seat])
   title = "\n=== Turn {game.voyage.turns_played + 1} ===\n"
   prompt = "{names[game.radio]} has the radio. Waiting for {awaited.join(", ")}.\n"
   title + chart.draw(game.voyage) + prompt

@@ -1,0 +1,159 @@
+// Proves that a crew gives away no order before its turn is played. Nothing calls this code.
+//
+// It compares two worlds. The first function shows that a captain's choice leaves them differing
+// only in what's sealed. The second shows that nobody can then tell them apart, and that they stay
+// that alike, so it covers any run of commands.
+part of crew
+
+type Reply<T> = told(T) | refused(Refusal)
+
+// Whichever of two orders a captain seals, the others are told the same.
+pub fn sealing_tells_nothing(
+  crew: Crew,
+  client: ClientId,
+  order: Order,
+  other_order: Order,
+) -> ProofOnly<Bool> fails nothing {
+  claim result
+
+  var one = copy crew, other = copy crew
+
+  // A refused order isn't sealed, and has no notices.
+  told = one.give_order(client, order) catch _ { return proof_only(true) }
+  other_told = other.give_order(client, other_order) catch _ { return proof_only(true) }
+  prove crew.waits_for_nobody_but(client) or one.differs_only_in_orders(other)
+  proof same_roll_call(one, other)
+  proof_only(
+    crew.waits_for_nobody_but(client)
+      or (told.filter(notice => notice.to != client)
+          == other_told.filter(notice => notice.to != client)
+        and one.differs_only_in_orders(other))
+  )
+}
+
+// Whatever has been sealed, a command gets the same notices or the same refusal. This has to make
+// the calls that `State.run` makes on a crew.
+pub fn commands_tell_nothing(
+  edit one: Crew,
+  edit other: Crew,
+  client: ClientId,
+  command: Command,
+) -> ProofOnly<Bool> fails nothing {
+  proved require one.differs_only_in_orders(other)
+  claim result
+
+  is_same = match command {
+    :order(order) => return ordering_tells_nothing(edit one, edit other, client, order)
+    :quit => return leaving_tells_nothing(edit one, edit other, client)
+    :rejoin(_, key) => return rejoining_tells_nothing(edit one, edit other, client, key)
+    :join(_, name) => reply(() => one.join(client, name)) == reply(() => other.join(client, name))
+    :start(harbor) => reply(() => one.start(harbor)) == reply(() => other.start(harbor))
+    :chart => reply(() => one.show_chart(client)) == reply(() => other.show_chart(client))
+    :say(text) => reply(() => one.say(client, text)) == reply(() => other.say(client, text))
+    :help => true
+  }
+
+  proof same_roll_call(one, other)
+  proof_only(is_same and one.differs_only_in_orders(other))
+}
+
+// Even the last captain learns nothing from an order that's refused.
+fn ordering_tells_nothing(
+  edit one: Crew,
+  edit other: Crew,
+  client: ClientId,
+  order: Order,
+) -> ProofOnly<Bool> fails nothing {
+  proved require one.differs_only_in_orders(other)
+  claim result
+
+  spec is_last = one.waits_for_nobody_but(client)
+  prove one.waits_for_nobody_but(client) == other.waits_for_nobody_but(client)
+  seat = one.seat_of(client)
+  other_seat = other.seat_of(client)
+  prove seat == other_seat
+  prove one.game is some(game)
+    and other.game is some(other_game)
+    and are_others_ready(game, seat) == are_others_ready(other_game, seat)
+  told = reply(() => one.give_order(client, order))
+  other_told = reply(() => other.give_order(client, order))
+  spec plays_turn = is_last and told is :told(_) and other_told is :told(_)
+  prove (told is :told(_)) == (other_told is :told(_))
+  prove plays_turn or one.captains == other.captains
+  prove plays_turn or one.differs_only_in_orders(other)
+  proof same_roll_call(one, other)
+  proof_only(plays_turn or (told == other_told and one.differs_only_in_orders(other)))
+}
+
+fn leaving_tells_nothing(edit one: Crew, edit other: Crew, client: ClientId) -> ProofOnly<Bool>
+    fails nothing {
+  proved require one.differs_only_in_orders(other)
+  claim result
+
+  spec plays_turn = one.waits_for_nobody_but(client)
+  told = one.leave(client)
+  other_told = other.leave(client)
+  prove plays_turn or one.captains == other.captains
+  prove plays_turn
+    or (one.game is some(game)
+      and other.game is some(other_game)
+      and game.radio == other_game.radio)
+  prove plays_turn or one.differs_only_in_orders(other)
+  proof same_roll_call(one, other)
+  proof_only(plays_turn or (told == other_told and one.differs_only_in_orders(other)))
+}
+
+fn rejoining_tells_nothing(
+  edit one: Crew,
+  edit other: Crew,
+  client: ClientId,
+  key: Str,
+) -> ProofOnly<Bool> fails nothing {
+  proved require one.differs_only_in_orders(other)
+  claim result
+
+  told = reply(() => one.rejoin(client, key))
+  other_told = reply(() => other.rejoin(client, key))
+  prove (told is :told(_)) == (other_told is :told(_))
+  prove if told is :told((_, replaced)) and other_told is :told((_, other_replaced)) {
+    replaced == other_replaced
+  }
+
+  prove one.differs_only_in_orders(other)
+  proof same_roll_call(one, other)
+  proof_only(told == other_told and one.differs_only_in_orders(other))
+}
+
+fn reply<T>(act: fn() -> T fails Refusal) -> Reply<T> {
+  :told(act() catch refusal { return :refused(refusal) })
+}
+
+spec fn Crew.differs_only_in_orders(self, other: Crew) -> Bool {
+  @ship == other.ship
+    and @captains == other.captains
+    and @game is some(game)
+    and other.game is some(other_game)
+    and game.differs_only_in_orders(other_game)
+}
+
+spec fn Crew.waits_for_nobody_but(self, client: ClientId) -> Bool {
+  @game is some(game)
+    and any seat, captain in @captains { captain.client == client and are_others_ready(game, seat) }
+}
+
+proof fn same_roll_call(one: Crew, other: Crew) {
+  claim if one.differs_only_in_orders(other)
+      and one.game is some(game)
+      and other.game is some(other_game) {
+    game.present_seats() == other_game.present_seats()
+      and game.awaited_seats() == other_game.awaited_seats()
+      and one.present() == other.present()
+      and one.names() == other.names()
+  }
+
+  if one.differs_only_in_orders(other)
+      and one.game is some(game)
+      and other.game is some(other_game) {
+    orders_change_no_roll_call(game, other_game)
+  }
+}
