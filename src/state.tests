@@ -1,11 +1,15 @@
+import clock { FakeRandom }
 import ./harbor { Harbor }
-import ./tug { Order }
+import ./tug { Order, Spot }
 
 type Player = Int where 0 <= it < 5
+type CrewSize = Int where 3 <= it <= 5
+type Turns = Int where 0 <= it <= 20
 
 type Step =
   | join(Player)
   | rejoin(Player)
+  | reconnect(Player)  // Rejoins while the old connection is still open.
   | drop(Player)
   | start(Player, Harbor)
   | order(Player, Order)
@@ -14,23 +18,29 @@ type Step =
   | chart(Player)
 
 // Five players of one ship, with all that each has been told.
-type Party { state: State, ids: List<ClientId>, told: List<Text> }
+type Party { state: State, ids: List<ClientId>, told: List<Text>, commands_run: u64 = 0 }
 
-// The first three have started a game.
-fn Party.new() -> Party {
+// The first few have started a game, and let her drift for some turns, which takes her near piers.
+fn Party.new(harbor: Harbor = :quay, size: CrewSize = 3, turns: Turns = 0) -> Party {
   var state = State {}
   ids = List.filled_by(5, _ => state.connect())
   var party = Party { state, ids, told: List.filled(5, "") }
-  for player in 0..3 { party.act(:join(player)) }
-  party.act(:start(0, :quay))
+  for player in 0..size { party.act(:join(player)) }
+  party.act(:start(0, harbor))
+  for _ in 0..turns { party.act(:all_order(:rest)) }
   party
 }
 
 fn Party.run(edit self, player: Player, command: Command) {
   var tx = Tx.for_test(), draft = copy @state
-  draft.run(edit tx, @ids[player], command) catch refusal {
-    @told[player].add(refusal.line())
-    return
+  @commands_run += 1
+
+  // Two parties that have run as many commands make the same keys.
+  with Random = FakeRandom { seed: @commands_run } {
+    draft.run(edit tx, @ids[player], command) catch refusal {
+      @told[player].add(refusal.line())
+      return
+    }
   }
 
   @state = draft
@@ -40,6 +50,12 @@ fn Party.act(edit self, step: Step) {
   match step {
     :join(player) => @run(player, :join("hesper", "p{player}"))
     :rejoin(player) => @run(player, :rejoin("hesper", @key_of(player)))
+    :reconnect(player) => {
+      var tx = Tx.for_test()
+      stale = replace(edit @ids[player], @state.connect())
+      @run(player, :rejoin("hesper", @key_of(player)))
+      @state.disconnect(edit tx, stale)
+    }
     :drop(player) => {
       var tx = Tx.for_test()
       @state.disconnect(edit tx, @ids[player])
@@ -62,22 +78,70 @@ fn Party.key_of(self, player: Player) -> Text {
   advice.last_bytes(32)
 }
 
+// Takes a step, and returns what each player was told because of it.
+fn Party.hear(edit self, step: Step) -> List<Text> {
+  sizes = @told.map(text => text.size)
+  @act(step)
+  List.filled_by(5, player => "{@told[player][sizes[player]..]}")
+}
+
+// In one world I give `mine`, and rest if it's refused. In the other I rest, and then try to change
+// that to `other`.
+fn expect_order_is_secret(party: Party, me: Player, mine: Order, other: Order, steps: [Step]) {
+  var one = copy party, two = copy party
+  one.act(:order(me, mine))
+  if one.told[me].ends_with(Refusal.no_water.line()) { one.act(:order(me, :rest)) }
+  if two.hear(:order(me, :rest))[me].contains("Orders:") { return }
+  two.act(:order(me, other))
+  one.commands_run = two.commands_run
+  for player in 0..5 { expect player == me or one.told[player] == two.told[player] }
+
+  for step in steps {
+    heard = one.hear(step)
+    other_heard = two.hear(step)
+    for player in 0..5 {
+      expect heard[player].cut_text("Orders:").0 == other_heard[player].cut_text("Orders:").0
+    }
+
+    if heard.any(text => text.contains("Orders:")) { return }
+    expect heard == other_heard
+  }
+}
+
 test "until a turn is played, nothing that others can see depends on my order" (
+  harbor: Harbor,
+  size: CrewSize,
+  turns: Turns,
+  history: List<Step>,
+  me: Player,
   mine: Order,
   other: Order,
   steps: List<Step>,
 ) {
-  var one = Party()
-  var two = copy one
-  one.act(:order(0, mine))
-  two.act(:order(0, :rest))
-  two.act(:order(0, other))
-  for step in steps.first_items(40) {
-    if step is :join(_) { continue }  // Each join makes a random key, which would differ.
-    one.act(step)
-    two.act(step)
-    if one.told.any(text => text.contains("Orders:")) { return }
-    expect one.told[1..] == two.told[1..]
+  var party = Party(harbor, size, turns)
+  for step in history.first_items(5) { party.act(step) }
+  expect_order_is_secret(party, me % size, mine, other, steps.first_items(40))
+}
+
+test "an order is secret from every seat, where some spots have no water" {
+  party = Party(:mole, 4, 5)
+  expect party.told[0].contains("No water for a tug at")
+  me = each(0..4)
+  spy = (me + 1) % 4
+  var steps: List<Step> = [:join(4), :rejoin(4), :start(spy, :quay), :say(spy), :chart(spy)]
+  steps += Spot.all.map(spot => Step.order(spy, :work(:pull, spot, 1)))
+  steps += [:reconnect(me), :drop(me), :drop(spy), :rejoin(spy), :rejoin(me), :all_order(:rest)]
+  for spot in Spot.all {
+    expect_order_is_secret(party, me, :work(:push, spot, 3), :rest, steps)
+  }
+}
+
+test "a key is told to its own captain and nobody else" (size: CrewSize, steps: List<Step>) {
+  var party = Party(size: size)
+  for step in steps.first_items(40) { party.act(step) }
+  for owner in 0..size {
+    key = party.key_of(owner)
+    for player in 0..5 { expect party.told[player].contains(key) == (player == owner) }
   }
 }
 
