@@ -122,7 +122,7 @@ pub fn Crew.leave(edit self, client: ClientId) -> List<Notice> {
 
 pub fn Crew.start(edit self, harbor: Harbor) -> List<Notice> fails Refusal {
   claim succeeds == (old @game is none and 3 <= old @captains.size <= 5)
-  claim if succeeds { @game is not none }
+  claim if succeeds { @game is not none } else { self == old self }
   claim @has_same_company(old self)
 
   if @game is not none { fail Refusal.under_way }

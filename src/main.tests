@@ -191,6 +191,19 @@ test "the radio doesn't miss a captain when its holder's leaving ends the turn" 
   })
 }
 
+test "the radio misses nobody when two captains quit as two give orders" with scenarios {
+  with_server(() => {
+    names = ["ann", "bob", "cy", "di"]
+    gather("hesper", names)
+    _ = send("ann", "start\n")
+    lines = ["quit\n", "push a 1\n", "pull b 2\n", "quit\n"]
+    _ = simulate(only: [], () => tasks.map_index(4, seat => send(names[seat], lines[seat])))
+    told = send("cy", "chart\n")
+    expect told.contains("=== Turn 2 ===")
+    expect told.ends_with("bob has the radio. Waiting for bob, cy.\n")
+  })
+}
+
 test "a wreck ends with an account of each scrape, and the crew can play again" with scenarios {
   with_server(() => {
     start_game()

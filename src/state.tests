@@ -1,6 +1,8 @@
 import clock { FakeRandom }
+import ./chart
 import ./harbor { Harbor }
 import ./tug { Order, Spot }
+import ./voyage { Voyage }
 
 type Player = Int where 0 <= it < 5
 type CrewSize = Int where 3 <= it <= 5
@@ -162,4 +164,135 @@ test "whoever comes and goes, a game has one speaker and never stalls" (steps: L
 
   for player in 0..5 { party.act(:drop(player)) }
   expect party.state.crews.is_empty()
+}
+
+// A plain model of one ship's crew, written from NOTES.md. It uses neither Crew nor Game.
+type Model {
+  crew: List<Player> = [],  // in order of joining
+  is_here: [Bool; 5] = [false; 5],
+  voyage: Voyage? = none,
+  orders: Map<Player, Order> = Map(),
+  rota: List<Player> = [],  // The first has the radio.
+  opener: Player = 0,       // Who had the radio as this turn began.
+  has_opener_left: Bool = false,
+  news: List<Text> = [],  // What everyone here should have been told by the last step.
+}
+
+fn Model.act(edit self, step: Step) {
+  match step {
+    :join(player) => if @voyage is none and not @is_here[player] {
+      @crew.push(player)
+      @is_here[player] = true
+    }
+    :rejoin(player) | :reconnect(player) => @is_here[player] = @crew.has(player)
+    :drop(player) => {
+      @is_here[player] = false
+      if player == @opener { @has_opener_left = true }
+    }
+    :start(player, harbor) => if @is_here[player] and @voyage is none and @crew.size >= 3 {
+      self = Model {
+        crew: @crew,
+        is_here: @is_here,
+        voyage: Voyage(harbor),
+        rota: @crew,
+        opener: @crew[0],
+      }
+    }
+    :order(player, order) => if @is_here[player]
+        and @voyage is some(voyage)
+        and voyage.allows(order) {
+      @orders[player] = order
+    }
+    :all_order(order) => for player in 0..5 { @act(:order(player, order)) }
+    :say(player) => if @is_here[player] and (@voyage is none or @rota[0] == player) {
+      @news.push("[radio] p{player}: over")
+    }
+    :chart(_) => {}
+  }
+
+  if not @is_here.has(true) { @voyage = none }
+  if @voyage is not none {
+    while not @is_here[@rota[0]] { @pass_radio() }
+    if @awaited().is_empty() { @play_turn() }
+  }
+
+  if @voyage is none { @crew = @crew.filter(player => @is_here[player]) }
+}
+
+fn Model.awaited(self) -> List<Player> {
+  @crew.filter(player => @is_here[player] and not @orders.has(player))
+}
+
+fn Model.pass_radio(edit self) { @rota = @rota[1..] + @rota[..1] }
+
+fn Model.play_turn(edit self) {
+  var voyage = @voyage else panic("there's no game")
+  voyage.play(@orders.values())
+  @voyage = if voyage.outcome() is none { voyage } else { none }
+  given = @crew.map(player => "p{player} {(@orders.get(player) else :rest).words()}")
+  @news.push("Orders: {given.join(", ")}.")
+  @orders.clear()
+
+  if not @has_opener_left { @pass_radio() }
+  while not @is_here[@rota[0]] { @pass_radio() }
+  @opener = @rota[0]
+  @has_opener_left = false
+}
+
+// How the reply to a player's `chart` should end.
+fn Model.view(self, player: Player) -> Text {
+  if not @is_here[player] { return Refusal.not_aboard.line() }
+  voyage = @voyage else return Refusal.no_game.line()
+  awaited = @awaited().map(each => "p{each}").join(", ")
+  "{chart.draw(voyage)}p{@rota[0]} has the radio. Waiting for {awaited}.\n"
+}
+
+// Returns all that the first player was told.
+fn expect_model_agrees(harbor: Harbor, size: CrewSize, steps: [Step]) -> Text {
+  var party = Party(harbor, size), model = Model {}
+  for player in 0..size { model.act(:join(player)) }
+  model.act(:start(0, harbor))
+  for step in steps {
+    model.news.clear()
+    model.act(step)
+    for player, heard in party.hear(step) {
+      news =
+        heard.lines().filter(line => line.starts_with("Orders:") or line.starts_with("[radio]"))
+      expect news.join("\n") == if model.is_here[player] { model.news.join("\n") } else { "" }
+      expect party.hear(:chart(player))[player].ends_with(model.view(player))
+    }
+  }
+
+  party.told[0]
+}
+
+test "seats, orders and the radio agree with the model" (
+  harbor: Harbor,
+  size: CrewSize,
+  steps: List<Step>,
+) {
+  _ = expect_model_agrees(harbor, size, steps.first_items(40))
+}
+
+// Generated games seldom last until their end.
+test "they agree through a wreck that a leaver brings on, and into the next game" {
+  leaver = each(1..4)
+  var steps = List<Step>()
+  for _ in 0..16 {
+    for player in 0..4 {
+      order: Order = if player == 0 { :work(:push, :k, 2) } else { :work(:push, :l, 1) }
+      if player != leaver { steps.push(:order(player, order)) }
+    }
+
+    steps += [:drop(leaver), :rejoin(leaver)]
+  }
+
+  steps += [:join(4), :join(leaver), :reconnect(0), :start(4, :dock)]
+  for _ in 0..6 {
+    steps += [:order(leaver, :work(:pull, :b, 1)), :say(leaver), :all_order(:rest)]
+  }
+
+  told = expect_model_agrees(:quay, 4, steps)
+  (_, afterward) = told.cut_text("She's holed")
+  expect (afterward else "").contains("=== Turn 7 ===")
 }
