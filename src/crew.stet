@@ -5,7 +5,7 @@ part crew_terms, secrecy
 import codec
 import sha256
 import ./command { Command, Name }
-import ./game { Game, comes_back, max_captains, only_order_changes, orders_change_no_roll_call }
+import ./game { Game, comes_back, max_captains, only_order_changes }
 import ./harbor { Harbor }
 import ./refusal { Refusal }
 import ./report

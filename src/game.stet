@@ -76,15 +76,6 @@ fn positions(flags: [Bool]) -> List<Size> {
   found
 }
 
-pub proof fn orders_change_no_roll_call(one: Game, other: Game) {
-  require one.differs_only_in_orders(other)
-  claim one.present_seats() == other.present_seats()
-  claim one.awaited_seats() == other.awaited_seats()
-
-  prove one.seats.map(seat => not seat.is_away) == other.seats.map(seat => not seat.is_away)
-  prove one.seats.map(seat => seat.is_awaited()) == other.seats.map(seat => seat.is_awaited())
-}
-
 // Replaces any order that the captain has already given in this turn.
 pub fn Game.seal(edit self, seat: Size, order: Order) fails Refusal {
   claim succeeds == (old @voyage).allows(order)

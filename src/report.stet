@@ -43,13 +43,11 @@ fn account(scrapes: [Scrape], names: [Text]) -> Text {
   for at, scrape in scrapes {
     invariant has_in_order(text, lines[..at])
 
-    spec earlier = text
     if at == 0 or scrapes[at - 1].turn != scrape.turn {
       text.add("  Turn {scrape.turn}: {who_did_what(scrape.orders, names)}.\n")
     }
 
     text.add("    ")
-    proof longer_text_has_them([], earlier, text.bytes[earlier.size..], lines[..at])
     proof one_more_in_order(text, lines, at, "\n")
     text.add("{lines[at]}\n")
   }
@@ -99,6 +97,5 @@ proof fn longer_text_has_them(prefix: [u8], text: [u8], suffix: [u8], pieces: [T
   } by {
     longer_text_has_them(prefix, text[..at], [], rest)
     prove appears_at(whole, last, prefix.size + at)
-    prove whole[..prefix.size + at] == prefix + text[..at]
   }
 }

@@ -22,7 +22,6 @@ pub fn sealing_tells_nothing(
   told = one.give_order(client, order) catch _ { return proof_only(true) }
   other_told = other.give_order(client, other_order) catch _ { return proof_only(true) }
   prove crew.waits_for_nobody_but(client) or one.differs_only_in_orders(other)
-  proof same_roll_call(one, other)
   proof_only(
     crew.waits_for_nobody_but(client)
       or (told.filter(notice => notice.to != client)
@@ -68,19 +67,12 @@ fn ordering_tells_nothing(
   claim result
 
   spec is_last = one.waits_for_nobody_but(client)
-  prove one.waits_for_nobody_but(client) == other.waits_for_nobody_but(client)
   seat = one.seat_of(client)
   other_seat = other.seat_of(client)
   prove seat == other_seat
-  prove one.game is some(game)
-    and other.game is some(other_game)
-    and are_others_ready(game, seat) == are_others_ready(other_game, seat)
   told = reply(() => one.give_order(client, order))
   other_told = reply(() => other.give_order(client, order))
   spec plays_turn = is_last and told is :told(_) and other_told is :told(_)
-  prove (told is :told(_)) == (other_told is :told(_))
-  prove plays_turn or one.captains == other.captains
-  prove plays_turn or one.differs_only_in_orders(other)
   proof same_roll_call(one, other)
   proof_only(plays_turn or (told == other_told and one.differs_only_in_orders(other)))
 }
@@ -141,6 +133,7 @@ spec fn Crew.waits_for_nobody_but(self, client: ClientId) -> Bool {
     and any seat, captain in @captains { captain.client == client and are_others_ready(game, seat) }
 }
 
+// Who's told, and who's named as awaited, don't depend on the orders.
 proof fn same_roll_call(one: Crew, other: Crew) {
   claim if one.differs_only_in_orders(other)
       and one.game is some(game)
@@ -149,11 +142,5 @@ proof fn same_roll_call(one: Crew, other: Crew) {
       and game.awaited_seats() == other_game.awaited_seats()
       and one.present() == other.present()
       and one.names() == other.names()
-  }
-
-  if one.differs_only_in_orders(other)
-      and one.game is some(game)
-      and other.game is some(other_game) {
-    orders_change_no_roll_call(game, other_game)
   }
 }
