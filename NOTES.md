@@ -7,6 +7,8 @@
 - **Do orders stay secret for good?** Here they're shown to everyone once the turn is played, so
   that a crew can learn from it.
 - **Is there a clock on a turn?** Here there's none: a turn waits for every connected captain.
+- **Does a captain who's left the radio mid-turn still get their own turn with it?** Here they do,
+  since what remains of a turn may be no time at all.
 - **What ends a game, short of berthing?** Here the hull can be holed, or the tide can run out.
 
 ## Rules that must always hold
@@ -15,9 +17,10 @@
 2. Equal and opposite pushes along one line cancel exactly.
 3. A tug can't take a position where there's no water for it between hull and pier.
 4. Nobody learns my order before the turn is played, and it isn't played without me.
-5. During a game only one captain may speak, and the radio goes round.
+5. During a game only one captain may speak, and the radio goes round, missing nobody who stays.
 6. The ship never ends up inside a pier, and every scrape is in the final account.
-7. A game starts with three to five captains.
+7. A game starts with three to five captains, and each has one seat of their own until it ends.
+8. My order goes in my seat, and the orders that a turn reports are the ones that moved the ship.
 
 ## Other rules that a player would notice
 

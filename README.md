@@ -60,26 +60,51 @@ runs out after 60 turns. Either way, you get an account of each scrape. NOTES.md
 - Two equal and opposite tugs on one line add exactly nothing to that effort, whatever the others do,
   and the same effort always moves the ship the same way.
 - Every working tug adds to both the slide and the swing.
-- An order is accepted just when its tug's rectangle of water is clear of every pier, and no other
-  order is ever played. Two rectangles that count as clear of each other share no point. That the
-  tug's rectangle is in the right place, and that open water isn't refused, are only tested.
-- A game has three to five seats. A turn is played just when no connected captain is awaited, and
-  then the radio goes to the next one who's there. During a game, only its holder's `say` is accepted.
-  Keeping track of who's connected is only tested.
+- **Water.** An order is accepted just when its tug's rectangle is clear of every pier, and no other
+  order is ever played. At every spot and heading, that rectangle is 16 m by 8 and lies against the
+  hull, rounded to the millimeter. Two rectangles that count as clear share no point. Turning a heading
+  into a direction, where the piers are, and that open water isn't refused, are only tested.
+- **Orders.** An accepted order goes in its sender's seat and no other. The turn is played just when no
+  captain who's there is awaited. The sealed orders are the ones that move the ship, and the ones that
+  everyone's report is made from. The report's wording is only tested.
+- **Secrecy.** Until the turn is played, the others are told the same whichever order you sealed,
+  through any run of commands, leaving and rejoining. That covers refusals too, but not timing. That
+  only you hear of your own refused order, or see your key, is only tested.
+- **Seats.** Three to five captains can start a game, and no other number. Captains and seats match one to
+  one, and each seat keeps its name and key until the game ends. Leaving takes out that captain alone.
+  Rejoining succeeds just with a captain's key, and gives back that captain's seat.
+- **The radio.** During a game, only its holder's `say` is accepted, and it's with a captain who's
+  there. Whoever else comes and goes, a captain who stays waits no more turns than there are seats,
+  and then has it for a whole turn.
+- **Scrapes.** Whenever a pier stops a step of her motion, that's a blow. Every blow is in a scrape, with
+  its pier, its turn and that turn's orders, and no scrape is made up or lost. The ending that's
+  addressed to every captain who's there describes each scrape, in order. Where on the hull and how
+  hard a blow was, and the words for it, are only tested.
+
+The proofs stop at a crew, which returns messages that are each addressed to a connection. Reading a
+line, passing it to the right crew, noticing a dropped connection and delivering those messages are
+only tested. The proofs also say nothing of a call that panics, as on an overflow.
+
+## What's checked as it runs
+
 - The hull is never inside a pier. That holds because it's checked at the start and at every step.
+- A connection that joins or rejoins doesn't already have a seat.
 
 ## What's only tested
 
-- That nothing the others see depends on your sealed order, with generated commands.
+- The right players get the right charts, orders and speech, against a plain model of a crew, with
+  generated commands. Two such runs that differ in one order look the same to everyone else.
+- Each spot's water, against a plain model, at every whole degree and all over each harbor.
 - Momentum and bounces, including that piers neither hold nor fling her, with generated voyages.
-- That every touch reaches the account, and how a game ends.
-- That three tugs can win each harbor without a scratch, by an autopilot.
-- The chart, the commands, rejoining, captains who act at once, slow readers and shutdown. A script
-  plays 60 five-captain games at once on the built server.
+- Whether she's berthed, holed or out of tide, and that an autopilot's three tugs can win each harbor
+  without a scratch.
+- The chart, the commands, captains who act at once, slow readers and shutdown. A script plays 60
+  five-captain games at once on the built server.
 
 ## The code
 
 From the bottom up, src/ has `geometry`, `tug` (orders and forces), `harbor`, `ship` (motion),
 `voyage` (scrapes and outcome), `game` (sealed orders and the radio), `crew`, `state` (all the ships
 and outboxes) and `talk` (one connection). `command` reads what players type, and `chart`, `report`,
-`refusal` and `help` have the words that they're sent.
+`refusal` and `help` have the words that they're sent. `crew_terms` and `secrecy` are parts of `crew`,
+and are only there for its proofs.
