@@ -204,6 +204,15 @@ test "the radio misses nobody when two captains quit as two give orders" with sc
   })
 }
 
+test "a captain who speaks and then leaves doesn't give the turn a second speaker" with scenarios {
+  with_server(() => {
+    start_game()
+    _ = send("ann", "say what shall we do?\nquit\n")
+    expect send("bob", "say brake\n").ends_with("No: only ann may speak this turn.\n")
+    expect not receive("cy").contains("brake")
+  })
+}
+
 test "a wreck ends with an account of each scrape, and the crew can play again" with scenarios {
   with_server(() => {
     start_game()
