@@ -23,6 +23,10 @@ pub type Game {
   claim every seat in @seats { @voyage.allows(seat.sealed else :rest) }
   // The radio is never left with a captain who has gone, while another is there.
   claim not @seats[@radio].is_away or @seats.all(seat => seat.is_away)
+  // A turn has one speaker: nothing but playing it moves the radio.
+  claim every method {
+    if @voyage.turns_played == old @voyage.turns_played { @radio == old @radio }
+  }
   // Whoever else comes and goes, the radio can't miss a captain who stays.
   claim every method { radio_misses_nobody(old self, self) }
 

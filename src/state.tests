@@ -166,6 +166,21 @@ test "whoever comes and goes, a game has one speaker and never stalls" (steps: L
   expect party.state.crews.is_empty()
 }
 
+// After each step, everyone tries to speak.
+test "whoever comes and goes, no turn has two speakers" (size: CrewSize, steps: List<Step>) {
+  var party = Party(size: size), speakers = Set<Player>()
+  for step in [Step.say(0)] + steps.first_items(40) {
+    heard = party.hear(step).join("")
+    if heard.contains("=== The end ===") or party.state.crews.is_empty() { return }
+    if heard.contains("Orders:") { speakers = Set() }
+    for player in 0..5 {
+      if party.hear(:say(player)).any(text => text.contains("[radio]")) { speakers.add(player) }
+    }
+
+    expect speakers.size <= 1
+  }
+}
+
 // A plain model of one ship's crew, written from NOTES.md. It uses neither Crew nor Game.
 type Model {
   crew: List<Player> = [],  // in order of joining
