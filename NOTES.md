@@ -7,8 +7,9 @@
 - **Do orders stay secret for good?** Here they're shown to everyone once the turn is played, so
   that a crew can learn from it.
 - **Is there a clock on a turn?** Here there's none: a turn waits for every connected captain.
-- **Does a captain who's left the radio mid-turn still get their own turn with it?** Here they do,
-  since what remains of a turn may be no time at all.
+- **If the radio's holder leaves, may someone else speak in that turn?** Here nobody may. The spec
+  gives a turn one speaker, and if the radio were handed on, a crew could talk freely by quitting and
+  rejoining. The alternative is to hand it on only if its holder hasn't yet spoken.
 - **What ends a game, short of berthing?** Here the hull can be holed, or the tide can run out.
 
 ## Rules that must always hold
@@ -17,7 +18,7 @@
 2. Equal and opposite pushes along one line cancel exactly.
 3. A tug can't take a position where there's no water for it between hull and pier.
 4. Nobody learns my order before the turn is played, and it isn't played without me.
-5. During a game only one captain may speak, and the radio goes round, missing nobody who stays.
+5. In each turn only one captain may speak, and the radio goes round, missing nobody who stays.
 6. The ship never ends up inside a pier, and every scrape is in the final account.
 7. A game starts with three to five captains, and each has one seat of their own until it ends.
 8. My order goes in my seat, and the orders that a turn reports are the ones that moved the ship.
@@ -29,8 +30,8 @@
 - A refused order leaves the earlier one standing, and only its sender hears of it.
 - The radio starts with the first captain to join, and moves on each turn in order of joining. Between
   games, everyone may speak, and any captain may start.
-- If the radio's holder leaves, the next captain who's there has it for the rest of that turn, and
-  keeps it for the next, which is their own. Coming back doesn't get the radio back.
+- The radio only moves when a turn is played. If its holder leaves, it's silent for the rest of that
+  turn, unless they come back.
 - Tugs give their whole effort at the start of a turn, from where the chart showed them. A tug needs
   16 m out from the hull by 8 m along it, whether it pushes or pulls.
 - She bounces off a pier at a quarter of the speed at which she struck. If she's wedged between two

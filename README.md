@@ -73,9 +73,9 @@ runs out after 60 turns. Either way, you get an account of each scrape. NOTES.md
 - **Seats.** Three to five captains can start a game, and no other number. Captains and seats match one to
   one, and each seat keeps its name and key until the game ends. Leaving takes out that captain alone.
   Rejoining succeeds just with a captain's key, and gives back that captain's seat.
-- **The radio.** During a game, only its holder's `say` is accepted, and it's with a captain who's
-  there. Whoever else comes and goes, a captain who stays waits no more turns than there are seats,
-  and then has it for a whole turn.
+- **The radio.** During a game, only its holder's `say` is accepted. It moves only when a turn is
+  played, and then to the next captain who's there. Whoever else comes and goes, a captain who stays
+  has it within as many turns as there are seats.
 - **Scrapes.** Whenever a pier stops a step of her motion, that's a blow. Every blow is in a scrape, with
   its pier, its turn and that turn's orders, and no scrape is made up or lost. The ending that's
   addressed to every captain who's there describes each scrape, in order. Where on the hull and how

@@ -5,7 +5,7 @@ part crew_terms, secrecy
 import codec
 import sha256
 import ./command { Command, Name }
-import ./game { Game, comes_back, max_captains, only_order_changes }
+import ./game { Game, max_captains, only_order_changes, only_presence_changes }
 import ./harbor { Harbor }
 import ./refusal { Refusal }
 import ./report
@@ -74,7 +74,9 @@ pub fn Crew.rejoin(edit self, client: ClientId, key: Str) -> (List<Notice>, Clie
   // The new connection gets the seat that has this key, and no other seat changes.
   claim if (old @captains).find_where(captain => captain.key == key) is some(own) {
     @captains == (old @captains).with_item_at(own, Captain { ..(old @captains)[own], client })
-      and (if old @game is some(game) { @game is some(now) and comes_back(game, now, own) })
+      and (if old @game is some(game) {
+        @game is some(now) and only_presence_changes(game, now, own, false)
+      })
       and every seat in 0..@captains.size {
         @is_present(seat) == (seat == own or (old self).is_present(seat))
       }
@@ -107,14 +109,13 @@ pub fn Crew.leave(edit self, client: ClientId) -> List<Notice> {
   }
 
   seat = @seat_of(client)
-  names = @names()
+  news = "{@captains[seat].name} has left.\n"
   edit game = @game else {
     _ = @captains.remove(seat)
-    return @tell_all("{names[seat]} has left.\n")
+    return @tell_all(news)
   }
 
   game.mark_away(seat)
-  news = "{names[seat]} has left. {names[game.radio]} has the radio.\n"
   if @is_deserted() { return [] }
   notices = @tell_all(news)
   notices + @advance()

@@ -12,17 +12,9 @@ type Seat { sealed: Order? = none, is_away: Bool = false }
 
 fn Seat.is_awaited(self) -> Bool { @sealed is none and not @is_away }
 
-pub type Game {
-  pub readonly voyage: Voyage,
-  seats: List<Seat>,
-  pub readonly radio: Size = 0,
-  // Its holder got it partway through this turn, and keeps it for the next.
-  is_radio_early: Bool = false,
-}
+pub type Game { pub readonly voyage: Voyage, seats: List<Seat>, pub readonly radio: Size = 0 }
   claim 3 <= @seats.size <= 5 and @radio < @seats.size
   claim every seat in @seats { @voyage.allows(seat.sealed else :rest) }
-  // The radio is never left with a captain who has gone, while another is there.
-  claim not @seats[@radio].is_away or @seats.all(seat => seat.is_away)
   // A turn has one speaker: nothing but playing it moves the radio.
   claim every method {
     if @voyage.turns_played == old @voyage.turns_played { @radio == old @radio }
@@ -51,7 +43,6 @@ pub spec fn Game.sealed_orders(self) -> [Order?] { @seats.map(seat => seat.seale
 pub spec fn Game.differs_only_in_orders(self, other: Game) -> Bool {
   @voyage == other.voyage
     and @radio == other.radio
-    and @is_radio_early == other.is_radio_early
     and @seats.size == other.seats.size
     and every at, seat in @seats {
       seat.is_away == other.seats[at].is_away
@@ -103,47 +94,25 @@ pub fn Game.play_turn(edit self) -> List<Order>? {
   // The orders that it returns are the ones that moved her.
   claim if result is some(orders) { @voyage == (old @voyage).after(orders) }
 
-  claim if result is not none {
-    not @is_radio_early
-      and if old @is_radio_early {
-        @radio == old @radio
-      } else {
-        is_next_present(@seats, old @radio, @radio)
-      }
-  }
+  claim if result is not none { is_next_present(@seats, old @radio, @radio) }
 
   if @seats.any(seat => seat.is_awaited()) { return none }
   orders = @seats.map(seat => seat.sealed else :rest)
   @voyage.play(orders)
   for edit seat in @seats { seat.sealed = none }
-  if not @is_radio_early { @radio = next_present(@seats, @radio) }
-  @is_radio_early = false
+  @radio = next_present(@seats, @radio)
   orders
 }
 
-// A sealed order stands, but the radio moves on.
+// A sealed order stands. If this captain has the radio, it isn't passed on until the next turn.
 pub fn Game.mark_away(edit self, seat: Size) {
   claim only_presence_changes(old self, self, seat, true)
-  claim if seat == old @radio {
-    is_next_present(@seats, seat, @radio)
-  } else {
-    @radio == old @radio
-  }
 
   @seats[seat].is_away = true
-  if seat == @radio {
-    @radio = next_present(@seats, @radio)
-    @is_radio_early = true
-  }
 }
 
 pub fn Game.mark_back(edit self, seat: Size) {
-  claim comes_back(old self, self, seat)
-
-  if @seats[@radio].is_away {
-    @radio = seat
-    @is_radio_early = true
-  }
+  claim only_presence_changes(old self, self, seat, false)
 
   @seats[seat].is_away = false
 }
@@ -153,34 +122,20 @@ pub spec fn only_order_changes(before: Game, after: Game, seat: Size, order: Ord
   was = before.seats.get(seat) else return false
   after.seats == before.seats.with_item_at(seat, Seat { ..was, sealed: order })
     and after.voyage == before.voyage
-    and after.has_same_radio(before)
+    and after.radio == before.radio
 }
 
-spec fn Game.has_same_radio(self, other: Game) -> Bool {
-  @radio == other.radio and @is_radio_early == other.is_radio_early
-}
-
-// Coming back never takes the radio from a captain who's there.
-pub spec fn comes_back(before: Game, after: Game, seat: Size) -> Bool {
-  only_presence_changes(before, after, seat, false)
-    and if before.seats[before.radio].is_away {
-      after.radio == seat and after.is_radio_early
-    } else {
-      after.has_same_radio(before)
-    }
-}
-
-// Leaving or coming back doesn't touch the ship, any order or anyone else's seat.
-spec fn only_presence_changes(before: Game, after: Game, seat: Size, is_away: Bool) -> Bool {
+// Leaving or coming back doesn't touch the ship, the radio, any order or anyone else's seat.
+pub spec fn only_presence_changes(before: Game, after: Game, seat: Size, is_away: Bool) -> Bool {
   was = before.seats.get(seat) else return false
   after.voyage == before.voyage
+    and after.radio == before.radio
     and after.seats == before.seats.with_item_at(seat, Seat { ..was, is_away })
 }
 
-// The most turns that can be played before `seat` has the radio from the start of one.
+// The most turns that can be played before `seat` has the radio.
 spec fn Game.wait_for_radio(self, seat: Int) -> Int {
-  places = if seat >= @radio { seat - @radio } else { seat + @seats.size - @radio }
-  if @is_radio_early { places + 1 } else { places }
+  if seat >= @radio { seat - @radio } else { seat + @seats.size - @radio }
 }
 
 // For a captain who stays, each turn shortens the wait and nothing lengthens it. It can only end as
@@ -192,7 +147,7 @@ spec fn radio_misses_nobody(before: Game, after: Game) -> Bool {
     before.seats[seat].is_away
       or after.seats[seat].is_away
       or if after.voyage.turns_played == before.voyage.turns_played {
-        now <= was and (now == 0) == (was == 0)
+        now == was
       } else {
         now < was or was == 0
       }

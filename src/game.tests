@@ -44,7 +44,7 @@ test "a captain who's away isn't waited for, and doesn't get the radio" {
   game.seal(0, :work(:push, :a, 1))
   game.mark_away(0)
   game.mark_away(2)
-  expect game.radio == 1
+  expect game.radio == 0
   game.seal(1, :rest)
   game.seal(3, :rest)
   expect game.play_turn() == [:work(:push, :a, 1), :rest, :rest, :rest]
@@ -55,7 +55,7 @@ test "a captain who's away isn't waited for, and doesn't get the radio" {
   expect game.radio == 1
 }
 
-test "a captain who's left the radio just before a turn ends still has a turn with it" {
+test "the next captain has a turn with the radio if its holder leaves just before a turn ends" {
   var game = Game(:quay, 4)
   game.seal(1, :rest)
   game.seal(2, :rest)
@@ -67,21 +67,22 @@ test "a captain who's left the radio just before a turn ends still has a turn wi
   expect game.radio == 2
 }
 
-test "a captain who comes back waits for the radio to come round" {
+test "a captain who comes back in their own turn still has the radio" {
   var game = Game(:quay, 3)
   game.mark_away(0)
   game.mark_back(0)
-  for holder in [1, 1, 2, 0, 1] {
+  for holder in [0, 1, 2, 0, 1] {
     expect game.radio == holder
     game.rest_all()
   }
 }
 
-test "the first captain back at an empty table has the radio" {
+test "the first captain back at an empty table has the radio in the next turn" {
   var game = Game(:quay, 3)
   for seat in 0..3 { game.mark_away(seat) }
   first = each(0..3)
   game.mark_back(first)
+  game.rest_all()
   expect game.radio == first
 }
 

@@ -165,7 +165,7 @@ test "a turn doesn't wait for a captain who has left" with scenarios {
     _ = send("cy", "rest\n")
     close("ann")
     told = receive("cy")
-    expect told.starts_with("ann has left. bob has the radio.\n")
+    expect told.starts_with("ann has left.\nOrders: ")
     expect told.contains("Orders: ann rest, bob push A 1, cy rest.\n")
     expect told.ends_with("bob has the radio. Waiting for bob, cy.\n")
 
@@ -183,8 +183,7 @@ test "the radio doesn't miss a captain when its holder's leaving ends the turn" 
     for name in ["bob", "cy", "di"] { _ = send(name, "rest\n") }
     _ = send("ann", "quit\n")
     told = receive("di")
-    expect told.starts_with("ann has left. bob has the radio.\n")
-      and told.contains("=== Turn 2 ===")
+    expect told.starts_with("ann has left.\nOrders: ") and told.contains("=== Turn 2 ===")
     expect told.ends_with("bob has the radio. Waiting for bob, cy, di.\n")
     expect send("cy", "say me?\n").ends_with("No: only bob may speak this turn.\n")
     expect send("bob", "say brake\n").ends_with("[radio] bob: brake\n")

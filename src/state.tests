@@ -147,7 +147,9 @@ test "a key is told to its own captain and nobody else" (size: CrewSize, steps: 
   }
 }
 
-test "whoever comes and goes, a game has one speaker and never stalls" (steps: List<Step>) {
+test "whoever comes and goes, the radio's holder can speak and a game never stalls" (
+  steps: List<Step>,
+) {
   var party = Party()
   for step in steps.first_items(40) {
     party.act(step)
@@ -155,10 +157,13 @@ test "whoever comes and goes, a game has one speaker and never stalls" (steps: L
     for player in 0..5 { probe.act(:chart(player)) }
     if not probe.told.any(text => text.contains("=== Turn")) { continue }
 
+    is_holder_here =
+      [0, 1, 2, 3, 4].any(player => probe.told[player].contains("p{player} has the radio."))
     for player in 0..5 { probe.act(:say(player)) }
     probe.act(:all_order(:rest))
     for text in probe.told.filter(text => text.contains("=== Turn")) {
-      expect text.count("[radio]") == 1 and text.contains("Orders:")
+      expect text.count("[radio]") == if is_holder_here { 1 } else { 0 }
+      expect text.contains("Orders:")
     }
   }
 
@@ -188,9 +193,7 @@ type Model {
   voyage: Voyage? = none,
   orders: Map<Player, Order> = Map(),
   rota: List<Player> = [],  // The first has the radio.
-  opener: Player = 0,       // Who had the radio as this turn began.
-  has_opener_left: Bool = false,
-  news: List<Text> = [],  // What everyone here should have been told by the last step.
+  news: List<Text> = [],    // What everyone here should have been told by the last step.
 }
 
 fn Model.act(edit self, step: Step) {
@@ -200,18 +203,9 @@ fn Model.act(edit self, step: Step) {
       @is_here[player] = true
     }
     :rejoin(player) | :reconnect(player) => @is_here[player] = @crew.has(player)
-    :drop(player) => {
-      @is_here[player] = false
-      if player == @opener { @has_opener_left = true }
-    }
+    :drop(player) => @is_here[player] = false
     :start(player, harbor) => if @is_here[player] and @voyage is none and @crew.size >= 3 {
-      self = Model {
-        crew: @crew,
-        is_here: @is_here,
-        voyage: Voyage(harbor),
-        rota: @crew,
-        opener: @crew[0],
-      }
+      self = Model { crew: @crew, is_here: @is_here, voyage: Voyage(harbor), rota: @crew }
     }
     :order(player, order) => if @is_here[player]
         and @voyage is some(voyage)
@@ -226,11 +220,7 @@ fn Model.act(edit self, step: Step) {
   }
 
   if not @is_here.has(true) { @voyage = none }
-  if @voyage is not none {
-    while not @is_here[@rota[0]] { @pass_radio() }
-    if @awaited().is_empty() { @play_turn() }
-  }
-
+  if @voyage is not none and @awaited().is_empty() { @play_turn() }
   if @voyage is none { @crew = @crew.filter(player => @is_here[player]) }
 }
 
@@ -248,10 +238,8 @@ fn Model.play_turn(edit self) {
   @news.push("Orders: {given.join(", ")}.")
   @orders.clear()
 
-  if not @has_opener_left { @pass_radio() }
+  @pass_radio()
   while not @is_here[@rota[0]] { @pass_radio() }
-  @opener = @rota[0]
-  @has_opener_left = false
 }
 
 // How the reply to a player's `chart` should end.
