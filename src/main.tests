@@ -276,6 +276,15 @@ test "rejoining replaces a connection that looks open, and keeps its order" with
   })
 }
 
+test "a connection that has been replaced can't take the seat back as it closes" with scenarios {
+  with_server(() => {
+    rejoins = start_game_with_key().repeat(300)
+    replies = simulate(only: [], () => tasks.map_index(2, i => write_bytes("new-{i}", rejoins, 1s)))
+    expect replies.count(reply => reply.is_closed()) == 1
+    expect receive("ann") == "cy is back.\ncy is back.\n"
+  })
+}
+
 test "three captains can berth her in every harbor, with 20 turns to spare" with scenarios {
   harbor = each(Harbor.all)
   turns = pilot.plan(harbor)
