@@ -49,6 +49,9 @@ pub fn State.disconnect(edit self, edit tx: Tx, id: ClientId) {
 }
 
 pub fn State.run(edit self, edit tx: Tx, id: ClientId, command: Command) fails Refusal {
+  // A client that has been sent away has no more say in anything.
+  claim if (old self).is_dismissed(id) { identical(self, old self) }
+
   notices: List<Notice> = match command {
     :join(ship, name) => @join(id, ship, name)
     :rejoin(ship, key) => @rejoin(edit tx, id, ship, key)
@@ -64,6 +67,8 @@ pub fn State.run(edit self, edit tx: Tx, id: ClientId, command: Command) fails R
 }
 
 pub fn State.is_aboard(self, id: ClientId) -> Bool { @clients.at(id).ship is not none }
+
+fn State.is_dismissed(self, id: ClientId) -> Bool { @clients.at(id).outbox.is_last }
 
 pub fn State.has_output(self, id: ClientId) -> Bool { @clients.at(id).outbox.text != "" }
 

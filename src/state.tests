@@ -186,6 +186,43 @@ test "whoever comes and goes, no turn has two speakers" (size: CrewSize, steps: 
   }
 }
 
+type Dismissal = quit | replaced | behind
+
+// A line may already have arrived when its connection is sent away.
+test "nobody hears from a connection that has been sent away, and it changes nothing" (
+  is_under_way: Bool,
+  me: Player,
+  command: Command,
+) {
+  var party = Party(size: 4), tx = Tx.for_test()
+  if not is_under_way {
+    for player in 0..4 { party.act(:drop(player)) }
+    for player in 0..4 { party.act(:join(player)) }
+  }
+
+  key = party.key_of(me)
+  id = party.ids[me]
+  match each(Dismissal.all) {
+    :quit => party.run(me, :quit)
+    :replaced => {
+      if me == 4 { return }  // This player has no seat.
+      party.ids[me] = party.state.connect()
+      party.act(:rejoin(me))
+    }
+    :behind => for _ in 0..3 { party.state.tell(edit tx, id, "a".repeat(max_backlog)) }
+  }
+
+  for late in [command, :rejoin("hesper", key), :join("hesper", "late"), :order(:rest)] {
+    var state = copy party.state
+    state.run(edit tx, id, late) catch _ { continue }
+    expect state.crews.keys() == ["hesper"]
+    expect state.crews.at("hesper") == party.state.crews.at("hesper")
+    for client in party.ids {
+      expect state.clients.at(client) == party.state.clients.at(client)
+    }
+  }
+}
+
 // A plain model of one ship's crew, written from NOTES.md. It uses neither Crew nor Game.
 type Model {
   crew: List<Player> = [],  // in order of joining
