@@ -42,6 +42,7 @@
 - A captain who leaves isn't waited for and doesn't get the radio. An order that they'd sealed stands,
   and after that their tug rests. The game goes on even with fewer than three.
 - A seat is held for its key until the game ends. Rejoining closes the seat's old connection.
+- Once the server has decided to close a connection, nothing more that it sends is obeyed.
 - Nobody new can join during a game. Between games, anyone who knows a ship's name can.
 - A ship is forgotten when her last captain leaves, and nothing survives a restart.
 - Names are 1 to 20 letters, digits or dashes, and are shown in lower case. A line is at most 1000

@@ -49,9 +49,10 @@ pub fn State.disconnect(edit self, edit tx: Tx, id: ClientId) {
 }
 
 pub fn State.run(edit self, edit tx: Tx, id: ClientId, command: Command) fails Refusal {
-  // A client that has been sent away has no more say in anything.
+  // A client that has been sent away has no more say, even if its next line has already arrived.
   claim if (old self).is_dismissed(id) { identical(self, old self) }
 
+  if @is_dismissed(id) { return }
   notices: List<Notice> = match command {
     :join(ship, name) => @join(id, ship, name)
     :rejoin(ship, key) => @rejoin(edit tx, id, ship, key)
