@@ -59,7 +59,9 @@ runs out after 60 turns. Either way, you get an account of each scrape. NOTES.md
   doesn't depend on their sequence.
 - Two equal and opposite tugs on one line add exactly nothing to that effort, whatever the others do,
   and the same effort always moves the ship the same way.
-- Every working tug adds to both the slide and the swing.
+- Every working tug adds both a force and a turning moment to that effort. The effort acts on her once
+  a turn, and any moment changes her swing, in its own direction. That a force changes her slide, and
+  how far she then moves, are only tested.
 - **Water.** An order is accepted just when its tug's rectangle is clear of every pier, and no other
   order is ever played. At every spot and heading, that rectangle is 16 m by 8 and lies against the
   hull, rounded to the millimeter. Two rectangles that count as clear share no point. Turning a heading
@@ -95,7 +97,8 @@ only tested. The proofs also say nothing of a call that panics, as on an overflo
 - The right players get the right charts, orders and speech, against a plain model of a crew, with
   generated commands. Two such runs that differ in one order look the same to everyone else.
 - Each spot's water, against a plain model, at every whole degree and all over each harbor.
-- Momentum and bounces, including that piers neither hold nor fling her, with generated voyages.
+- Her slide, swing and momentum in open water, against a plain model, with generated orders.
+- Bounces, including that piers neither hold nor fling her, with generated voyages.
 - Whether she's berthed, holed or out of tide, and that an autopilot's three tugs can win each harbor
   without a scratch.
 - The chart, the commands, captains who act at once, slow readers and shutdown. A script plays 60

@@ -43,7 +43,12 @@ pub fn Ship.hull(self) -> Rect {
 pub fn Ship.sail(edit self, harbor: Harbor, effort: Effort) -> List<Blow> {
   claim if harbor.is_open_water((old self).hull()) { harbor.is_open_water(@hull()) }
 
-  // It returns the blow of every step that had one.
+  // The tugs act once, and she takes every step of the turn.
+  claim Ship.accelerate.calls.size == 1 and Ship.accelerate(_, effort) called
+  claim Ship.step.calls.size == steps_per_turn
+
+  // It returns the blow of every step that had one, and no others.
+  claim every blow in result { Ship.step(_, _) returned some(blow) }
   claim every Ship.step(_, _) returned touch {
     if touch is some(blow) { result.has(blow) }
   }
@@ -73,6 +78,10 @@ pub fn Ship.sailed(self, harbor: Harbor, effort: Effort) -> Passage {
 
 fn Ship.accelerate(edit self, effort: Effort) {
   claim if effort == Effort {} { self == old self }
+  claim @position == old @position and @heading == old @heading
+
+  // However small a swing is, rounding doesn't lose it.
+  claim (@spin - old @spin).sign() == effort.swing.sign()
 
   gain = Vector { x: effort.ahead, y: effort.to_port }.scaled(speed_per_power, 1)
   @velocity = @velocity.plus(gain.out_of_frame(direction(@heading)))

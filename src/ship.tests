@@ -38,6 +38,56 @@ test "a push acts in the ship's own frame, and both slides and swings her" {
   expect to_degrees(ship.heading).to_fixed(1) == "87.0"
 }
 
+// From the picture in the help: where each spot from A to L is, in meters ahead and to port, and
+// which way a push there sends her.
+const pushes: List<(F64, F64, F64, F64)> = [
+  (-30.0, 10.0, 0.0, -1.0),
+  (-10.0, 10.0, 0.0, -1.0),
+  (10.0, 10.0, 0.0, -1.0),
+  (30.0, 10.0, 0.0, -1.0),
+  (40.0, 6.0, -1.0, 0.0),
+  (40.0, -6.0, -1.0, 0.0),
+  (30.0, -10.0, 0.0, 1.0),
+  (10.0, -10.0, 0.0, 1.0),
+  (-10.0, -10.0, 0.0, 1.0),
+  (-30.0, -10.0, 0.0, 1.0),
+  (-40.0, -6.0, 1.0, 0.0),
+  (-40.0, 6.0, 1.0, 0.0),
+]
+
+type Degrees = Int where -360 <= it <= 360
+type Pace = Int where -14 <= it <= 14  // Any faster, and she could reach a pier within the turn.
+
+// The model is in meters and radians, and adds up the tugs one by one. The code rounds each of a
+// turn's 50 steps, by up to 1 mm and 0.00001 radians.
+test "in open water, she moves as a plain model says" (
+  degrees: Degrees,
+  east: Pace,
+  north: Pace,
+  swing: Pace,
+  orders: [Order; 5],
+) {
+  heading = F64(degrees).to_radians()
+  var x_speed = F64(east), y_speed = F64(north), spin = F64(swing).to_radians()
+  for order in orders {
+    :work(action, spot, power) = order else continue
+    (ahead, to_port, forward, leftward) = pushes[Int(spot)]
+    gain = F64(power) * if action is :push { 0.5 } else { -0.5 }
+    x_speed += gain * (forward * heading.cos() - leftward * heading.sin())
+    y_speed += gain * (forward * heading.sin() + leftward * heading.cos())
+    spin += gain * (ahead * leftward - to_port * forward) * 12.0 / (80.0 * 80.0 + 20.0 * 20.0)
+  }
+
+  var ship = Ship { ..ship_at(236, 88, degrees, meters(east, north)), spin: from_degrees(swing) }
+  expect ship.sail(:quay, combined(orders)) == []
+  expect (F64(ship.position.x) / 1000.0 - (236.0 + x_speed)).abs() < 0.052
+  expect (F64(ship.position.y) / 1000.0 - (88.0 + y_speed)).abs() < 0.052
+  expect (F64(ship.heading) / 100_000.0 - (heading + spin)).abs() < 0.00052
+  expect (F64(ship.velocity.x) / 1000.0 - x_speed * 0.95).abs() < 0.003
+  expect (F64(ship.velocity.y) / 1000.0 - y_speed * 0.95).abs() < 0.003
+  expect (F64(ship.spin) / 100_000.0 - spin * 0.85).abs() < 0.00003
+}
+
 test "she bounces off a wall, however fast she comes" {
   var ship = ship_at(265, 100, 0, meters(each(4, 20, 100), 0))
   blow = ship.sail(:quay, Effort {})[0]
