@@ -71,7 +71,8 @@ runs out after 60 turns. Either way, you get an account of each scrape. NOTES.md
   everyone's report is made from. The report's wording is only tested.
 - **Secrecy.** Until the turn is played, the others are told the same whichever order you sealed,
   through any run of commands, leaving and rejoining. That covers refusals too, but not timing. That
-  only you hear of your own refused order, or see your key, is only tested.
+  the server asks a crew nothing else, and that only you hear of your own refused order or see your
+  key, are only tested.
 - **Seats.** Three to five captains can start a game, and no other number. Captains and seats match one to
   one, and each seat keeps its name and key until the game ends. Leaving takes out that captain alone.
   Rejoining succeeds just with a captain's key, and gives back that captain's seat.

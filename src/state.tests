@@ -72,6 +72,10 @@ fn Party.act(edit self, step: Step) {
     :chart(player) => @run(player, :chart)
   }
 
+  @read_outboxes()
+}
+
+fn Party.read_outboxes(edit self) {
   for player in 0..5 { @told[player].add(@state.take_outbox(@ids[player]).text) }
 }
 
@@ -136,6 +140,32 @@ test "an order is secret from every seat, where some spots have no water" {
   for spot in Spot.all {
     expect_order_is_secret(party, me, :work(:push, spot, 3), :rest, steps)
   }
+}
+
+// secrecy.stet only covers the calls that it lists. This draws from Command itself, so it covers
+// whatever `State.run` does, even for a command that's added later.
+test "no command gets an answer that depends on a sealed order" (
+  me: Player,
+  mine: Order,
+  commands: List<Command>,
+) {
+  var one = Party(size: 5)
+  var two = copy one
+  one.act(:order(me, mine))
+  two.act(:order(me, :rest))
+  for command in commands.first_items(20) {
+    for sender in 0..5 {
+      expect one.answers(sender, command) == two.answers(sender, command)
+    }
+  }
+}
+
+// What each player would be told because of a command.
+fn Party.answers(self, sender: Player, command: Command) -> List<Text> {
+  var probe = Party { ..self, told: List.filled(5, "") }
+  probe.run(sender, command)
+  probe.read_outboxes()
+  probe.told
 }
 
 test "a key is told to its own captain and nobody else" (size: CrewSize, steps: List<Step>) {
