@@ -34,11 +34,13 @@
   turn, unless they come back.
 - Tugs give their whole effort at the start of a turn, from where the chart showed them. A tug needs
   16 m out from the hull by 8 m along it, whether it pushes or pulls.
-- She bounces off a pier at a quarter of the speed at which she struck. If she's wedged between two
-  for a whole turn, she stops dead.
+- She strikes a pier at one corner, hers or the pier's, so even a dead square hit swings her. That
+  point bounces off at a quarter of the speed at which it struck, and at 0.1 m/turn at least. If she's
+  wedged between two piers for a whole turn, she stops dead.
 - All the touches in one turn between one part of the hull and one pier are one scrape. Its damage
-  goes with the square of the speed, and is less if she can swing away: a square hit at 10 m/turn
-  holes her. Being holed outranks being berthed in the same turn.
+  goes with the square of the speed, and is less if she can swing away. At 10 m/turn, a hit in line
+  with her middle holes her, and one bow-on to a wall does 84%. Being holed outranks being berthed in
+  the same turn.
 - A captain who leaves isn't waited for and doesn't get the radio. An order that they'd sealed stands,
   and after that their tug rests. The game goes on even with fewer than three.
 - A seat is held for its key until the game ends. Rejoining closes the seat's old connection.

@@ -115,7 +115,7 @@ fn Ship.coasted(self) -> Ship {
   }
 }
 
-// She comes off at a quarter of the speed at which she struck.
+// The point that struck comes off at a quarter of its speed.
 fn Ship.bounce(edit self, pier: Pier, blocked_hull: Rect) -> Blow {
   claim @position == old @position and @heading == old @heading and result.pier == pier.name
 

@@ -22,7 +22,7 @@ pub data Scrape {
   orders: List<Order>,
 }
 
-// In percent. A square hit at 10 meters a turn holes her.
+// In percent. A hit in line with her middle, at 10 meters a turn, holes her.
 pub fn Scrape.damage(self) -> Int { @energy / (meter * meter) }
 
 pub type Outcome = berthed | holed | out_of_tide

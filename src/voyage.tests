@@ -43,6 +43,17 @@ test "a hard blow holes her" {
   expect voyage.outcome() == :holed
 }
 
+test "a hit at 10 meters a turn only holes her at once if she can't swing away" {
+  var bow_on = voyage_at(265, 100, 0, meters(10, 0))
+  bow_on.play([])
+  expect bow_on.damage() == 84 and bow_on.outcome() is none and bow_on.ship.spin > 0
+
+  // The jetty's corner takes her amidships.
+  var amidships = voyage_at(172, 64, -45, Vector { x: -7080, y: -7080 })
+  amidships.play([])
+  expect amidships.outcome() == :holed
+}
+
 test "each turn in which she touches is in the account" (harbor: Harbor, plan: List<Order>) {
   var voyage = Voyage(harbor)
   for order in plan.first_items(10) {
