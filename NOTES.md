@@ -2,6 +2,10 @@
 
 ## Open questions
 
+- **May a captain change a sealed order?** Here they may, and it's the one way in which timing affects
+  the ship. A change that arrives just after the last captain's order is too late, and is sealed for the
+  next turn instead. The alternative is that orders are final and name their turn, so a late one is
+  refused.
 - **May two tugs work the same spot?** Here they may. Refusing the second would give away the
   first one's secret, and would make it matter who submitted first.
 - **Do orders stay secret for good?** Here they're shown to everyone once the turn is played, so
@@ -10,14 +14,21 @@
 - **If the radio's holder leaves, may someone else speak in that turn?** Here nobody may. The spec
   gives a turn one speaker, and if the radio were handed on, a crew could talk freely by quitting and
   rejoining. The alternative is to hand it on only if its holder hasn't yet spoken.
+- **Are captains trusted not to cheat?** Here they are. One without the radio can signal by when they
+  get ready, or by leaving and rejoining, which the others are told of each time. One who may speak can
+  send so much that a slower reader is disconnected. Against that, the server could keep quiet about
+  who's ready or back, and limit how fast anyone speaks.
+- **Should a game outlast its connections?** Here it doesn't. If everyone is cut off at once, it's
+  lost, and a captain who's cut off when it ends never sees the account. The alternative is to keep
+  the ship and its last account for some minutes.
 - **What ends a game, short of berthing?** Here the hull can be holed, or the tide can run out.
 
 ## Rules that must always hold
 
-1. The order in which captains submit never changes the ship's motion.
+1. The order in which captains submit a turn's orders never changes the ship's motion.
 2. Equal and opposite pushes along one line cancel exactly.
 3. A tug can't take a position where there's no water for it between hull and pier.
-4. Nobody learns my order before the turn is played, and it isn't played without me.
+4. Nobody learns my order before the turn is played, and it isn't played without me while I'm there.
 5. In each turn only one captain may speak, and the radio goes round, missing nobody who stays.
 6. The ship never ends up inside a pier, and every scrape is in the final account.
 7. A game starts with three to five captains, and each has one seat of their own until it ends.

@@ -55,8 +55,9 @@ runs out after 60 turns. Either way, you get an account of each scrape. NOTES.md
 
 ## What's proved
 
-- Swapping two captains' submissions leaves the game exactly the same, and the tugs' combined effort
-  doesn't depend on their sequence.
+- Swapping two captains' submissions within a turn leaves the game exactly the same, and the tugs'
+  combined effort doesn't depend on their sequence. That leaves out a change of order that comes after
+  the turn's last order, which counts for the next turn.
 - Two equal and opposite tugs on one line add exactly nothing to that effort, whatever the others do,
   and the same effort always moves the ship the same way.
 - Every working tug adds both a force and a turning moment to that effort. The effort acts on her once
@@ -83,10 +84,12 @@ runs out after 60 turns. Either way, you get an account of each scrape. NOTES.md
   its pier, its turn and that turn's orders, and no scrape is made up or lost. The ending that's
   addressed to every captain who's there describes each scrape, in order. Where on the hull and how
   hard a blow was, and the words for it, are only tested.
+- A command from a connection that's being closed changes nothing.
 
-The proofs stop at a crew, which returns messages that are each addressed to a connection. Reading a
-line, passing it to the right crew, noticing a dropped connection and delivering those messages are
-only tested. The proofs also say nothing of a call that panics, as on an overflow.
+Apart from that last rule, the proofs stop at a crew, which returns messages that are each addressed
+to a connection. Reading a line, passing it to the right crew, noticing a dropped connection and
+delivering those messages are only tested. The proofs also say nothing of a call that panics, as on
+an overflow.
 
 ## What's checked as it runs
 

@@ -180,8 +180,8 @@ fn next_present(seats: [Seat], current: Size) -> Size {
   current
 }
 
-// Nothing calls this. It's here for its claim: swapping two captains' submissions leaves the game
-// exactly the same, and any other sequence is a series of such swaps.
+// Nothing calls this. It's here for its claim: swapping two captains' submissions within a turn
+// leaves the game exactly the same, and any other sequence is a series of such swaps.
 pub fn sealing_commutes(game: Game, one: (Size, Order), other: (Size, Order)) -> Bool {
   require one.0 != other.0
   claim result

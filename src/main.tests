@@ -153,6 +153,19 @@ test "captains who submit at once get the same chart as those who take turns" wi
   })
 }
 
+test "a change that comes after the last order is sealed for the next turn" with scenarios {
+  with_server(() => {
+    start_game()
+    _ = send("ann", "push k 3\n")
+    for name in ["bob", "cy"] { _ = send(name, "rest\n") }
+    told = send("ann", "push e 3\n")
+    expect told.contains("Orders: ann push K 3, bob rest, cy rest.\n")
+    expect told.ends_with("Waiting for ann, bob, cy.\nSealed: push E 3.\n")
+    for name in ["bob", "cy"] { _ = send(name, "rest\n") }
+    expect receive("ann").contains("Orders: ann push E 3, bob rest, cy rest.\n")
+  })
+}
+
 fn second_chart(text: Str) -> Text {
   (_, chart) = text.cut_text("=== Turn 2 ===")
   (chart else panic("the turn wasn't played")).cut_text("of tide left").0
