@@ -41,6 +41,7 @@ fn account(scrapes: [Scrape], names: [Text]) -> Text {
   var text = "The harbor master's account, of {scrapes.size.with_noun("scrape", "scrapes")}:\n"
   lines = scrapes.map(describe)
   for at, scrape in scrapes {
+    // Each scrape so far has its line, in order.
     invariant has_in_order(text, lines[..at])
 
     if at == 0 or scrapes[at - 1].turn != scrape.turn {

@@ -85,12 +85,6 @@ fn leaving_tells_nothing(edit one: Crew, edit other: Crew, client: ClientId) -> 
   spec plays_turn = one.waits_for_nobody_but(client)
   told = one.leave(client)
   other_told = other.leave(client)
-  prove plays_turn or one.captains == other.captains
-  prove plays_turn
-    or (one.game is some(game)
-      and other.game is some(other_game)
-      and game.radio == other_game.radio)
-  prove plays_turn or one.differs_only_in_orders(other)
   proof same_roll_call(one, other)
   proof_only(plays_turn or (told == other_told and one.differs_only_in_orders(other)))
 }
