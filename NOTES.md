@@ -2,10 +2,9 @@
 
 ## Open questions
 
-- **May a captain change a sealed order?** Here they may, and it's the one way in which timing affects
-  the ship. A change that arrives just after the last captain's order is too late, and is sealed for the
-  next turn instead. The alternative is that orders are final and name their turn, so a late one is
-  refused.
+- **May a captain change a sealed order?** Here they may, so the timing of a change can affect the
+  ship. One that arrives just after the last captain's order is too late, and is sealed for the next
+  turn instead. The alternative is that orders are final and name their turn, so a late one is refused.
 - **May two tugs work the same spot?** Here they may. Refusing the second would give away the
   first one's secret, and would make it matter who submitted first.
 - **Do orders stay secret for good?** Here they're shown to everyone once the turn is played, so
