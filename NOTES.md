@@ -5,22 +5,9 @@
 - **May a captain change a sealed order?** Here they may, so the timing of a change can affect the
   ship. One that arrives just after the last captain's order is too late, and is sealed for the next
   turn instead. The alternative is that orders are final and name their turn, so a late one is refused.
-- **May two tugs work the same spot?** Here they may. Refusing the second would give away the
-  first one's secret, and would make it matter who submitted first.
-- **Do orders stay secret for good?** Here they're shown to everyone once the turn is played, so
-  that a crew can learn from it.
-- **Is there a clock on a turn?** Here there's none: a turn waits for every connected captain.
-- **If the radio's holder leaves, may someone else speak in that turn?** Here nobody may. The spec
-  gives a turn one speaker, and if the radio were handed on, a crew could talk freely by quitting and
-  rejoining. The alternative is to hand it on only if its holder hasn't yet spoken.
-- **Are captains trusted not to cheat?** Here they are. One without the radio can signal by when they
-  get ready, or by leaving and rejoining, which the others are told of each time. One who may speak can
-  send so much that a slower reader is disconnected. Against that, the server could keep quiet about
-  who's ready or back, and limit how fast anyone speaks.
 - **Should a game outlast its connections?** Here it doesn't. If everyone is cut off at once, it's
   lost, and a captain who's cut off when it ends never sees the account. The alternative is to keep
   the ship and its last account for some minutes.
-- **What ends a game, short of berthing?** Here the hull can be holed, or the tide can run out.
 
 ## Rules that must always hold
 
@@ -38,10 +25,14 @@
 - A captain may change their order until the last one is in. The others are told that a captain is
   ready once, so changing an order can't be used as a signal.
 - A refused order leaves the earlier one standing, and only its sender hears of it.
+- Two tugs may share a spot.
+- Orders are shown to everyone once the turn is played.
+- A turn has no clock: it waits for every captain who's there.
+- Short of berthing, a game ends when she's holed or the tide runs out.
 - The radio starts with the first captain to join, and moves on each turn in order of joining. Between
   games, everyone may speak, and any captain may start.
-- The radio only moves when a turn is played. If its holder leaves, it's silent for the rest of that
-  turn, unless they come back.
+- The radio only moves when a turn is played. It's silent while its holder is away.
+- Captains are trusted friends, so the server doesn't police signalling or how much they say.
 - Tugs give their whole effort at the start of a turn, from where the chart showed them. A tug needs
   16 m out from the hull by 8 m along it, whether it pushes or pulls.
 - She strikes a pier at one corner, hers or the pier's, so even a dead square hit swings her. That

@@ -53,6 +53,9 @@ The turn is played when every order is in. You win by ending a turn with the who
 sliding less than 1 m and swinging less than 1 degree a turn. You lose at 100% damage, or when the tide
 runs out after 60 turns. Either way, you get an account of each scrape. NOTES.md has the finer rules.
 
+Captains are trusted friends. Nothing stops one from signalling by timing or by rejoining, or from
+sending a flood of talk that disconnects a crewmate.
+
 ## What's proved
 
 - Swapping two captains' submissions within a turn leaves the game exactly the same, and the tugs'
