@@ -166,6 +166,40 @@ test "a change that comes after the last order is sealed for the next turn" with
   })
 }
 
+test "a change that comes after the last order is refused, and nobody else hears" with scenarios {
+  with_server(() => {
+    start_game()
+    _ = send("ann", "push a 1\n")
+    for name in ["bob", "cy"] { _ = send(name, "rest\n") }
+    for name in trio { _ = receive(name) }
+    expect send("ann", "change push d 3\n") == "No: you have no order to change in turn 2.\n"
+    expect receive("bob") == "" and receive("cy") == ""
+
+    for name in ["bob", "cy"] { _ = send(name, "rest\n") }
+    told = send("ann", "chart\n")
+    expect told.contains("=== Turn 2 ===") and told.ends_with("Waiting for ann.\n")
+  })
+}
+
+test "only a change replaces a sealed order, and only its sender hears of it" with scenarios {
+  with_server(() => {
+    start_game()
+    _ = send("ann", "push a 1\n")
+    expect send("ann", "push b 2\n")
+      == "No: your order is already sealed. To replace it, type: change ORDER\n"
+    expect send("ann", "change push d 3\n") == "Sealed: push D 3.\n"
+    for line in ["change\n", "change push z 9\n"] {
+      expect send("ann", line) == "No: type it as: change ORDER\n"
+    }
+
+    for name in ["bob", "cy"] { expect receive(name) == "ann is ready.\n" }
+    _ = send("bob", "rest\n")
+    for told in [send("cy", "rest\n"), receive("ann"), receive("bob")] {
+      expect told.contains("Orders: ann push D 3, bob rest, cy rest.\n")
+    }
+  })
+}
+
 fn second_chart(text: Str) -> Text {
   (_, chart) = text.cut_text("=== Turn 2 ===")
   (chart else panic("the turn wasn't played")).cut_text("of tide left").0
