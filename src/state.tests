@@ -160,6 +160,34 @@ test "no command gets an answer that depends on a sealed order" (
   }
 }
 
+// This draws from Command too, so it covers any way that there is to change an order.
+test "whatever would replace my order does nothing if it comes a turn late" (
+  size: CrewSize,
+  player: Player,
+  mine: Order,
+  commands: List<Command>,
+) {
+  me = player % size
+  var in_time = Party(size: size)
+  in_time.act(:order(me, mine))
+  var too_late = copy in_time
+  for other in 0..size {
+    if other != me { too_late.act(:order(other, :rest)) }
+  }
+
+  for command in commands.first_items(20) {
+    if not in_time.answers(me, command)[me].starts_with("Sealed:") { continue }
+    var after = copy too_late
+    after.run(me, command)
+    after.read_outboxes()
+    for other in 0..5 {
+      expect other == me or after.told[other] == too_late.told[other]
+    }
+
+    expect after.state.crews.at("hesper") == too_late.state.crews.at("hesper")
+  }
+}
+
 // What each player would be told because of a command.
 fn Party.answers(self, sender: Player, command: Command) -> List<Text> {
   var probe = Party { ..self, told: List.filled(5, "") }
