@@ -2,9 +2,6 @@
 
 ## Open questions
 
-- **May a captain change a sealed order?** Here they may, so the timing of a change can affect the
-  ship. One that arrives just after the last captain's order is too late, and is sealed for the next
-  turn instead. The alternative is that orders are final and name their turn, so a late one is refused.
 - **Should a game outlast its connections?** Here it doesn't. If everyone is cut off at once, it's
   lost, and a captain who's cut off when it ends never sees the account. The alternative is to keep
   the ship and its last account for some minutes.
@@ -19,11 +16,14 @@
 6. The ship never ends up inside a pier, and every scrape is in the final account.
 7. A game starts with three to five captains, and each has one seat of their own until it ends.
 8. My order goes in my seat, and the orders that a turn reports are the ones that moved the ship.
+9. A change never becomes an order for a turn in which its sender had sealed none, and the others
+   learn nothing of it before the turn is played.
 
 ## Other rules that a player would notice
 
-- A captain may change their order until the last one is in. The others are told that a captain is
-  ready once, so changing an order can't be used as a signal.
+- Only `change` replaces a sealed order, until the last one is in. A change with nothing sealed in
+  this turn is refused, and so is a second plain order, both before water is looked for. The others
+  are told once that a captain is ready, and nothing of a change.
 - A refused order leaves the earlier one standing, and only its sender hears of it.
 - Two tugs may share a spot.
 - Orders are shown to everyone once the turn is played.

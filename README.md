@@ -43,6 +43,7 @@ jetty and the dotted berth:
 |-|-|
 | `push d 2`, `pull k 3` | Seal your order: a spot from A to L, and a power from 1 to 3 |
 | `rest` | Do nothing this turn |
+| `change push d 3`, `change rest` | Replace the order that you've sealed in this turn |
 | `say ease off` | Speak, if you have the radio |
 | `chart` | See the chart again |
 | `rejoin SHIP KEY` | Take back your tug if you're cut off. You get the key when you join |
@@ -53,24 +54,29 @@ The turn is played when every order is in. You win by ending a turn with the who
 sliding less than 1 m and swinging less than 1 degree a turn. You lose at 100% damage, or when the tide
 runs out after 60 turns. Either way, you get an account of each scrape. NOTES.md has the finer rules.
 
+A plain order always counts for the turn in which it arrives, even if you haven't yet seen that
+turn's chart. So use `change` for second thoughts: if it comes too late, it's refused.
+
 Captains are trusted friends. Nothing stops one from signalling by timing or by rejoining, or from
 sending a flood of talk that disconnects a crewmate.
 
 ## What's proved
 
 - Swapping two captains' submissions within a turn leaves the game exactly the same, and the tugs'
-  combined effort doesn't depend on their sequence. That leaves out a change of order that comes after
-  the turn's last order, which counts for the next turn.
+  combined effort doesn't depend on their sequence. That covers orders and changes that arrive
+  before the turn is played.
 - Two equal and opposite tugs on one line add exactly nothing to that effort, whatever the others do,
   and the same effort always moves the ship the same way.
 - Every working tug adds both a force and a turning moment to that effort. The effort acts on her once
   a turn, and any moment changes her swing, in its own direction. That a force changes her slide, and
   how far she then moves, are only tested.
-- **Water.** An order is accepted just when its tug's rectangle is clear of every pier, and no other
-  order is ever played. At every spot and heading, that rectangle is 16 m by 8 and lies against the
+- **Water.** An order or a change is only accepted if its tug's rectangle is clear of every pier, and
+  no other is ever played. At every spot and heading, that rectangle is 16 m by 8 and lies against the
   hull, rounded to the millimeter. Two rectangles that count as clear share no point. Turning a heading
   into a direction, where the piers are, and that open water isn't refused, are only tested.
-- **Orders.** An accepted order goes in its sender's seat and no other. The turn is played just when no
+- **Orders.** Given water, a plain order is accepted just when its sender has sealed none in this turn,
+  and a change just when they have. Nobody else is told of a change, and it never plays the turn.
+  An accepted order goes in its sender's seat and no other. The turn is played just when no
   captain who's there is awaited. The sealed orders are the ones that move the ship, and the ones that
   everyone's report is made from. The report's wording is only tested.
 - **Secrecy.** Until the turn is played, the others are told the same whichever order you sealed,

@@ -13,6 +13,7 @@ pub type Command =
   | rejoin(ship: Name, key: Text)
   | start(Harbor)
   | order(Order)
+  | change(Order)
   | say(Text)
   | chart
   | help
@@ -37,12 +38,22 @@ pub fn parse(line: [u8]) -> Command? fails Refusal {
     ["push", ..] => :order(parse_work(:push, words[1..]))
     ["pull", ..] => :order(parse_work(:pull, words[1..]))
     ["rest"] => :order(:rest)
+    ["change", ..] => :change(parse_change(words[1..]) else fail Refusal.usage("change ORDER"))
     ["chart"] => :chart
     ["say"] => fail Refusal.usage("say MESSAGE")
     ["say", ..] => :say(text["say".size..].trim())
     ["help"] => :help
     ["quit"] => :quit
     else => fail Refusal.unknown_command
+  }
+}
+
+fn parse_change(words: [Str]) -> Order? {
+  match words {
+    ["push", ..] => parse_work(:push, words[1..]) catch _ { none }
+    ["pull", ..] => parse_work(:pull, words[1..]) catch _ { none }
+    ["rest"] => :rest
+    else => none
   }
 }
 

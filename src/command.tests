@@ -12,6 +12,12 @@ expect parse("push {each("", "a", "m 1", "a 0", "a 4", "a -1", "a 1 1")}") fails
 
 test "every order reads back as it's shown" (order: Order) {
   expect parse(order.words()) == :order(order)
+  expect parse("Change {order.words()}") == :change(order)
+}
+
+test "any malformed change is told how to type a change" {
+  order = each("", "push", "push z 9", "pull a 4", "pull a 1 1", "rest now", "change rest", "quit")
+  expect parse("change {order}") fails :usage("change ORDER")
 }
 
 test "a name can't be long or pass for a message" {

@@ -134,8 +134,18 @@ pub fn Crew.start(edit self, harbor: Harbor) -> List<Notice> fails Refusal {
 }
 
 pub fn Crew.give_order(edit self, client: ClientId, order: Order) -> List<Notice> fails Refusal {
-  claim succeeds == (old @game is some(game) and game.voyage.allows(order))
-  claim if fails and old @game is not none { fails :no_water }
+  claim succeeds
+    == (old @game is some(game)
+      and not game.has_sealed((old self).seat_of(client))
+      and game.voyage.allows(order))
+  claim if fails and old @game is some(game) {
+    if game.has_sealed((old self).seat_of(client)) {
+      fails :already_sealed
+    } else {
+      fails :no_water
+    }
+  }
+
   claim if fails { self == old self }
   claim @has_same_company(old self)
 
@@ -149,26 +159,47 @@ pub fn Crew.give_order(edit self, client: ClientId, order: Order) -> List<Notice
       @captains == old @captains
         and @game is some(now)
         and only_order_changes(game, now, seat, order)
-        and result == acknowledge(@captains[seat], order, game.is_awaited(seat), @present())
+        and result == acknowledge(@captains[seat], order, @present())
     }
   }
 
   seat = @seat_of(client)
   edit game = @game else fail Refusal.no_game
-  is_first = game.is_awaited(seat)
   game.seal(seat, order)
-  notices = acknowledge(@captains[seat], order, is_first, @present())
+  notices = acknowledge(@captains[seat], order, @present())
   notices + @advance()
 }
 
-// The others only hear of a captain's first order, or changing it could be used to signal to them.
-fn acknowledge(sender: Captain, order: Order, is_first: Bool, present: [Captain]) -> List<Notice> {
-  claim result.filter(notice => notice.to != sender.client)
-    == if is_first { announce_ready(sender, present) } else { [] }
+pub fn Crew.change_order(edit self, client: ClientId, order: Order) -> List<Notice> fails Refusal {
+  claim succeeds
+    == (old @game is some(game)
+      and game.has_sealed((old self).seat_of(client))
+      and game.voyage.allows(order))
+  claim if fails { self == old self }
+  claim @captains == old @captains
 
-  var notices: List<Notice> = [Notice { to: sender.client, text: "Sealed: {order.words()}.\n" }]
-  if is_first { notices += announce_ready(sender, present) }
-  notices
+  // It replaces its sender's order, and never plays the turn.
+  claim if succeeds and old @game is some(game) {
+    @game is some(changed) and only_order_changes(game, changed, (old self).seat_of(client), order)
+  }
+
+  // Nobody else hears of it, or it could be used to signal to them.
+  claim if succeeds { result is [notice] and notice.to == client }
+
+  seat = @seat_of(client)
+  edit game = @game else fail Refusal.no_game
+  game.change(seat, order)
+  [receipt(client, order)]
+}
+
+fn acknowledge(sender: Captain, order: Order, present: [Captain]) -> List<Notice> {
+  claim result.filter(notice => notice.to != sender.client) == announce_ready(sender, present)
+
+  [receipt(sender.client, order)] + announce_ready(sender, present)
+}
+
+fn receipt(client: ClientId, order: Order) -> Notice {
+  Notice { to: client, text: "Sealed: {order.words()}.\n" }
 }
 
 fn announce_ready(sender: Captain, present: [Captain]) -> List<Notice> {

@@ -51,6 +51,7 @@ pub spec fn Game.differs_only_in_orders(self, other: Game) -> Bool {
 }
 
 pub fn Game.is_away(self, seat: Size) -> Bool { @seats[seat].is_away }
+pub fn Game.has_sealed(self, seat: Size) -> Bool { @seats[seat].sealed is not none }
 pub fn Game.is_awaited(self, seat: Size) -> Bool { @seats[seat].is_awaited() }
 
 pub fn Game.present_seats(self) -> List<Size> { positions(@seats.map(seat => not seat.is_away)) }
@@ -71,12 +72,24 @@ fn positions(flags: [Bool]) -> List<Size> {
   found
 }
 
-// Replaces any order that the captain has already given in this turn.
+// Takes a captain's first order of this turn.
 pub fn Game.seal(edit self, seat: Size, order: Order) fails Refusal {
-  claim succeeds == (old @voyage).allows(order)
+  claim succeeds == ((old @seats)[seat].sealed is none and (old @voyage).allows(order))
   claim if fails { self == old self }
   claim if succeeds { only_order_changes(old self, self, seat, order) }
 
+  if @has_sealed(seat) { fail Refusal.already_sealed }
+  if not @voyage.allows(order) { fail Refusal.no_water }
+  @seats[seat].sealed = order
+}
+
+// A change that comes after its turn was played finds nothing to replace.
+pub fn Game.change(edit self, seat: Size, order: Order) fails Refusal {
+  claim succeeds == ((old @seats)[seat].sealed is not none and (old @voyage).allows(order))
+  claim if fails { self == old self }
+  claim if succeeds { only_order_changes(old self, self, seat, order) }
+
+  if not @has_sealed(seat) { fail Refusal.nothing_to_change(@voyage.turns_played + 1) }
   if not @voyage.allows(order) { fail Refusal.no_water }
   @seats[seat].sealed = order
 }
@@ -182,14 +195,21 @@ fn next_present(seats: [Seat], current: Size) -> Size {
 
 // Nothing calls this. It's here for its claim: swapping two captains' submissions within a turn
 // leaves the game exactly the same, and any other sequence is a series of such swaps.
-pub fn sealing_commutes(game: Game, one: (Size, Order), other: (Size, Order)) -> Bool {
-  require one.0 != other.0
+pub fn sealing_commutes(game: Game, one: Submission, other: Submission) -> Bool {
+  require one.seat != other.seat
   claim result
 
   var forward = copy game, backward = copy game
-  forward.seal(one.0, one.1) catch _ {}
-  forward.seal(other.0, other.1) catch _ {}
-  backward.seal(other.0, other.1) catch _ {}
-  backward.seal(one.0, one.1) catch _ {}
+  forward.submit(one) catch _ {}
+  forward.submit(other) catch _ {}
+  backward.submit(other) catch _ {}
+  backward.submit(one) catch _ {}
   forward == backward
+}
+
+pub data Submission { seat: Size, order: Order, is_change: Bool }
+
+fn Game.submit(edit self, submission: Submission) fails Refusal {
+  Submission { seat, order, is_change } = submission
+  if is_change { @change(seat, order) } else { @seal(seat, order) }
 }

@@ -14,7 +14,7 @@ expect Game(:quay, 6) fails :crew_full
 test "a turn waits for every captain, and takes each one's last order" {
   var game = Game(:quay, 3)
   game.seal(2, :work(:push, :a, 1))
-  game.seal(2, :work(:pull, :b, 2))
+  game.change(2, :work(:pull, :b, 2))
   game.seal(0, :work(:pull, :b, 3))
   expect game.play_turn() is none
   game.seal(1, :rest)
@@ -25,8 +25,10 @@ test "a turn waits for every captain, and takes each one's last order" {
 test "an order for a spot with no water is refused, and the one before it stands" {
   var game = Game(:mole, 3)
   for _ in 0..5 { game.rest_all() }  // Her port bow drifts close by the end of the mole.
+  dry = Order.work(each(:push, :pull), :d, 1)
+  expect game.seal(0, dry) fails :no_water
   game.seal(0, :work(:push, :k, 1))
-  expect game.seal(0, :work(each(:push, :pull), :d, 1)) fails :no_water
+  expect game.change(0, dry) fails :no_water
   expect game.seats[0].sealed == :work(:push, :k, 1)
 }
 

@@ -15,6 +15,7 @@ pub const commands: Str = """
     push SPOT POWER   your secret order: a spot from A to L, a power from 1 to 3
     pull SPOT POWER   the same, the other way
     rest              do nothing this turn
+    change ORDER      replace your sealed order, as in: change push d 3
     say MESSAGE       speak; during a game, only the captain with the radio may
     chart             see the chart again
     help, quit

@@ -30,11 +30,18 @@ fn start_game(harbor: Harbor = :quay) {
   for name in trio { _ = receive(name) }
 }
 
+fn rest_for(turns: Int, names: [Text]) {
+  for _ in 0..turns {
+    for name in names { _ = send(name, "rest\n") }
+  }
+}
+
 test "friends gather on a ship and talk, and another ship hears nothing" with scenarios {
   with_server(() => {
     gather("other", ["zed"])
     expect receive("ann") == help.greeting
     expect send("ann", "say hello\n") == "No: join a ship first: join SHIP NAME\n"
+    expect send("ann", "change rest\n") == "No: join a ship first: join SHIP NAME\n"
     gather("hesper", ["ann", "bob"])
     expect send("ann", "join other ann\n") == "No: you've already joined a ship.\n"
     expect send("ann", "say Hello\r\n") == "[radio] ann: Hello\n"
@@ -110,7 +117,8 @@ test "a game needs three captains, and takes nobody new once it has started" wit
   with_server(() => {
     gather("hesper", ["ann", "bob"])
     expect send("ann", "start\n") == "No: it takes at least three captains.\n"
-    expect send("ann", "{each("rest", "chart")}\n").starts_with("No: no game is under way.")
+    expect send("ann", "{each("rest", "change rest", "chart")}\n")
+      .starts_with("No: no game is under way.")
     gather("hesper", ["cy"])
     opening = send("cy", "start dock\n")
     expect opening.contains("=== Turn 1 ===\n####")
@@ -125,7 +133,7 @@ test "orders are secret until the last is in, and only the radio's holder speaks
   with_server(() => {
     start_game()
     expect send("bob", "say me first\n") == "No: only ann may speak this turn.\n"
-    expect send("bob", "push a 1\npush e 3\n") == "Sealed: push A 1.\nSealed: push E 3.\n"
+    expect send("bob", "push a 1\nchange push e 3\n") == "Sealed: push A 1.\nSealed: push E 3.\n"
     expect send("ann", "say brake\n") == "bob is ready.\n[radio] ann: brake\n"
     expect send("ann", "chart\n").ends_with("ann has the radio. Waiting for ann, cy.\n")
     _ = send("ann", "pull k 2\n")
@@ -153,7 +161,7 @@ test "captains who submit at once get the same chart as those who take turns" wi
   })
 }
 
-test "a change that comes after the last order is sealed for the next turn" with scenarios {
+test "a plain order counts for the turn in which it arrives" with scenarios {
   with_server(() => {
     start_game()
     _ = send("ann", "push k 3\n")
@@ -197,6 +205,39 @@ test "only a change replaces a sealed order, and only its sender hears of it" wi
     for told in [send("cy", "rest\n"), receive("ann"), receive("bob")] {
       expect told.contains("Orders: ann push D 3, bob rest, cy rest.\n")
     }
+  })
+}
+
+test "a change needs water, which is looked for last" with scenarios {
+  with_server(() => {
+    start_game()
+    while not send("ann", "chart\n")
+        .lines()
+        .any(line => line.starts_with("No water") and line.has('E')) {
+      rest_for(1, trio)
+    }
+
+    expect send("ann", "change push e 1\n").starts_with("No: you have no order to change in turn")
+    _ = send("ann", "rest\n")
+    expect send("ann", "push e 1\n").starts_with("No: your order is already sealed.")
+    expect send("ann", "change push e 1\n").starts_with("No: there's no water for a tug")
+    rest_for(1, ["bob", "cy"])
+    expect receive("ann").contains("Orders: ann rest, bob rest, cy rest.\n")
+  })
+}
+
+test "a change that races the last order is played in its own turn, or refused" with scenarios {
+  with_server(() => {
+    start_game()
+    _ = send("bob", "rest\n")
+    _ = send("ann", "push a 1\n")
+    lines = ["change push d 3\n", "", "rest\n"]
+    replies = simulate(only: [], () => tasks.map_index(3, seat => send(trio[seat], lines[seat])))
+    told = replies[0] + send("ann", "chart\n")
+    is_late = told.contains("No: you have no order to change in turn 2.\n")
+    expect told.contains("Sealed: push D 3.\n") == not is_late
+    expect told.contains(if is_late { "Orders: ann push A 1," } else { "Orders: ann push D 3," })
+    expect told.ends_with("bob has the radio. Waiting for ann, bob, cy.\n")
   })
 }
 

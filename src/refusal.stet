@@ -12,6 +12,8 @@ pub type Refusal =
   | wrong_key
   | too_few_captains
   | no_water
+  | already_sealed
+  | nothing_to_change(turn: Int)
   | no_game
   | under_way
   | radio_held(by: Text)
@@ -29,6 +31,8 @@ pub fn Refusal.line(self) -> Text {
     :wrong_key => "no seat on that ship is being held for that key."
     :too_few_captains => "it takes at least three captains."
     :no_water => "there's no water for a tug at that spot. Choose another."
+    :already_sealed => "your order is already sealed. To replace it, type: change ORDER"
+    :nothing_to_change(turn) => "you have no order to change in turn {turn}."
     :no_game => "no game is under way. Type start when three to five captains have joined."
     :under_way => "that ship is already under way."
     :radio_held(name) => "only {name} may speak this turn."

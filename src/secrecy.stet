@@ -47,6 +47,8 @@ pub fn commands_tell_nothing(
     :rejoin(_, key) => return rejoining_tells_nothing(edit one, edit other, client, key)
     :join(_, name) => reply(() => one.join(client, name)) == reply(() => other.join(client, name))
     :start(harbor) => reply(() => one.start(harbor)) == reply(() => other.start(harbor))
+    :change(order) =>
+      reply(() => one.change_order(client, order)) == reply(() => other.change_order(client, order))
     :chart => reply(() => one.show_chart(client)) == reply(() => other.show_chart(client))
     :say(text) => reply(() => one.say(client, text)) == reply(() => other.say(client, text))
     :help => true

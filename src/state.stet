@@ -58,6 +58,7 @@ pub fn State.run(edit self, edit tx: Tx, id: ClientId, command: Command) fails R
     :rejoin(ship, key) => @rejoin(edit tx, id, ship, key)
     :start(harbor) => @crews.at_to_edit(@ship_of(id)).start(harbor)
     :order(order) => @crews.at_to_edit(@ship_of(id)).give_order(id, order)
+    :change(order) => @crews.at_to_edit(@ship_of(id)).change_order(id, order)
     :chart => @crews.at(@ship_of(id)).show_chart(id)
     :say(message) => @crews.at(@ship_of(id)).say(id, message)
     :help => [Notice { to: id, text: help.commands }]

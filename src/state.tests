@@ -15,6 +15,7 @@ type Step =
   | drop(Player)
   | start(Player, Harbor)
   | order(Player, Order)
+  | change(Player, Order)
   | all_order(Order)
   | say(Player)
   | chart(Player)
@@ -65,6 +66,7 @@ fn Party.act(edit self, step: Step) {
     }
     :start(player, harbor) => @run(player, :start(harbor))
     :order(player, order) => @run(player, :order(order))
+    :change(player, order) => @run(player, :change(order))
     :all_order(order) => {
       for player in 0..5 { @run(player, :order(order)) }
     }
@@ -98,7 +100,7 @@ fn expect_order_is_secret(party: Party, me: Player, mine: Order, other: Order, s
   one.act(:order(me, mine))
   if one.told[me].ends_with(Refusal.no_water.line()) { one.act(:order(me, :rest)) }
   if two.hear(:order(me, :rest))[me].contains("Orders:") { return }
-  two.act(:order(me, other))
+  two.act(:change(me, other))
   one.commands_run = two.commands_run
   for player in 0..5 { expect player == me or one.told[player] == two.told[player] }
 
@@ -135,7 +137,9 @@ test "an order is secret from every seat, where some spots have no water" {
   me = each(0..4)
   spy = (me + 1) % 4
   var steps: List<Step> = [:join(4), :rejoin(4), :start(spy, :quay), :say(spy), :chart(spy)]
+  steps += [:change(spy, :rest), :order(spy, :work(:pull, :d, 1))]  // Both are refused.
   steps += Spot.all.map(spot => Step.order(spy, :work(:pull, spot, 1)))
+  steps += Spot.all.map(spot => Step.change(spy, :work(:pull, spot, 1)))
   steps += [:reconnect(me), :drop(me), :drop(spy), :rejoin(spy), :rejoin(me), :all_order(:rest)]
   for spot in Spot.all {
     expect_order_is_secret(party, me, :work(:push, spot, 3), :rest, steps)
@@ -302,7 +306,8 @@ fn Model.act(edit self, step: Step) {
     :start(player, harbor) => if @is_here[player] and @voyage is none and @crew.size >= 3 {
       self = Model { crew: @crew, is_here: @is_here, voyage: Voyage(harbor), rota: @crew }
     }
-    :order(player, order) => if @is_here[player]
+    :order(player, order) | :change(player, order) => if @is_here[player]
+        and @orders.has(player) == (step is :change(_, _))
         and @voyage is some(voyage)
         and voyage.allows(order) {
       @orders[player] = order
