@@ -153,11 +153,11 @@ test "captains who submit at once get the same chart as those who take turns" wi
     gather("other", ["x", "y", "z"])
     _ = send("x", "start\n")
     for seat, name in ["x", "y", "z"] { _ = send(name, orders[seat]) }
-    expected = second_chart(receive("x"))
+    expected = chart_of(2, receive("x"))
 
     start_game()
     _ = simulate(only: [], () => tasks.map_index(3, seat => send(trio[seat], orders[seat])))
-    for name in trio { expect second_chart(send(name, "chart\n")) == expected }
+    for name in trio { expect chart_of(2, send(name, "chart\n")) == expected }
   })
 }
 
@@ -241,8 +241,8 @@ test "a change that races the last order is played in its own turn, or refused" 
   })
 }
 
-fn second_chart(text: Str) -> Text {
-  (_, chart) = text.cut_text("=== Turn 2 ===")
+fn chart_of(turn: Int, text: Str) -> Text {
+  (_, chart) = text.cut_text("=== Turn {turn} ===")
   (chart else panic("the turn wasn't played")).cut_text("of tide left").0
 }
 
@@ -325,18 +325,23 @@ test "a wreck ends with an account of each scrape, and the crew can play again" 
   })
 }
 
-// Starts a game, and returns the line that cy was told to rejoin with.
-fn start_game_with_key() -> Text {
-  gather("hesper", ["ann", "bob"])
-  (_, advice) = send("cy", "join hesper cy\n").cut_text("connect again and type: ")
+// Joins, and returns the line that the captain was told to rejoin with.
+fn join_with_key(name: Str) -> Text {
+  (_, advice) = send(name, "join hesper {name}\n").cut_text("connect again and type: ")
+  "{(advice else panic("no key was given")).lines()[0]}\n"
+}
+
+// Starts a game, and returns those lines for ann, bob and cy.
+fn start_game_with_keys() -> List<Text> {
+  rejoins = trio.map(name => join_with_key(name))
   expect not send("ann", "start\n").contains("rejoin")
   for name in trio { _ = receive(name) }
-  "{(advice else panic("no key was given")).lines()[0]}\n"
+  rejoins
 }
 
 test "only a captain's own key gets their seat back, and they're waited for again" with scenarios {
   with_server(() => {
-    rejoin = start_game_with_key()
+    rejoin = start_game_with_keys()[2]
     close("cy")
     for guess in ["hesper cy", "hesper {"0".repeat(32)}", "other 0"] {
       expect send("new", "rejoin {guess}\n").ends_with("is being held for that key.\n")
@@ -352,7 +357,7 @@ test "only a captain's own key gets their seat back, and they're waited for agai
 
 test "rejoining replaces a connection that looks open, and keeps its order" with scenarios {
   with_server(() => {
-    rejoin = start_game_with_key()
+    rejoin = start_game_with_keys()[2]
     _ = send("cy", "push c 2\n")
     _ = simulate(only: [], () => tasks.map_index(2, i => send("new-{i}", rejoin)))
     reply = write_bytes("cy", "", 1s)
@@ -366,10 +371,63 @@ test "rejoining replaces a connection that looks open, and keeps its order" with
 
 test "a connection that has been replaced can't take the seat back as it closes" with scenarios {
   with_server(() => {
-    rejoins = start_game_with_key().repeat(300)
+    rejoins = start_game_with_keys()[2].repeat(300)
     replies = simulate(only: [], () => tasks.map_index(2, i => write_bytes("new-{i}", rejoins, 1s)))
     expect replies.count(reply => reply.is_closed()) == 1
     expect receive("ann") == "cy is back.\ncy is back.\n"
+  })
+}
+
+const no_seat: Str = "No: no seat on that ship is being held for that key.\n"
+
+test "a game is kept when its whole crew drops, and its turn starts afresh" with scenarios {
+  with_server(() => {
+    gather("steady", ["x", "y", "z"])
+    _ = send("x", "start\n")
+    rest_for(4, ["x", "y", "z"])
+    steady = receive("x")
+
+    rejoins = start_game_with_keys()
+    rest_for(3, trio)
+    _ = send("ann", "push a 1\n")
+    for name in trio { close(name) }
+    expect send("dee", "join hesper dee\n").ends_with("No: that ship is already under way.\n")
+
+    wait(9m)
+    told = send("ann", rejoins[0])
+    expect chart_of(4, told) == chart_of(4, steady)
+    expect told.ends_with("ann has the radio. Waiting for ann.\n")
+    for seat in 1..3 { _ = send(trio[seat], rejoins[seat]) }
+    rest_for(1, trio)
+    expect chart_of(5, receive("ann")) == chart_of(5, steady)
+  })
+}
+
+test "a game is kept for 10 minutes from each time that its last captain leaves" with scenarios {
+  with_server(() => {
+    rejoins = start_game_with_keys()
+    for name in trio { close(name) }
+    for _ in 0..each(0, 2) {
+      wait(9m + 55s)
+      expect send("bob", rejoins[1]).ends_with("ann has the radio. Waiting for bob.\n")
+      close("bob")
+    }
+
+    wait(each(10m + 1s, 11m))
+    expect send("ann", rejoins[0]).ends_with(no_seat)
+    expect send("dee", "join hesper dee\n").ends_with("Captains: dee.\n")
+  })
+}
+
+test "captains who come back at once are all awaited, and a stranger is kept out" with scenarios {
+  with_server(() => {
+    lines = start_game_with_keys() + ["join hesper dee\n"]
+    _ = send("ann", "push a 1\n")
+    for name in trio { close(name) }
+    replies = simulate(only: [], () => tasks.map_index(4, i => send("new-{i}", lines[i])))
+    expect replies[3].ends_with("No: that ship is already under way.\n")
+    told = send("new-0", "chart\n")
+    expect told.contains("=== Turn 1 ===") and told.ends_with("Waiting for ann, bob, cy.\n")
   })
 }
 
