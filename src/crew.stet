@@ -108,6 +108,11 @@ pub fn Crew.leave(edit self, client: ClientId) -> List<Notice> {
     }
   }
 
+  // She doesn't move with nobody there, and the game is left as if this turn had just begun.
+  claim if old @game is some(game) and @is_deserted() {
+    @captains == old @captains and @game is some(kept) and kept.is_start_of_turn(game)
+  }
+
   seat = @seat_of(client)
   news = "{@captains[seat].name} has left.\n"
   edit game = @game else {

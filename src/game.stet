@@ -146,6 +146,11 @@ pub spec fn only_presence_changes(before: Game, after: Game, seat: Size, is_away
     and after.seats == before.seats.with_item_at(seat, Seat { ..was, is_away })
 }
 
+// It's the same turn as in `other`, with the same ship, scrapes and radio, and nothing is sealed.
+pub spec fn Game.is_start_of_turn(self, other: Game) -> Bool {
+  @voyage == other.voyage and @radio == other.radio and every seat in @seats { seat.sealed is none }
+}
+
 // The most turns that can be played before `seat` has the radio.
 spec fn Game.wait_for_radio(self, seat: Int) -> Int {
   if seat >= @radio { seat - @radio } else { seat + @seats.size - @radio }

@@ -1,4 +1,4 @@
-import clock { FakeRandom }
+import clock { FakeClock, FakeRandom }
 import ./chart
 import ./harbor { Harbor }
 import ./tug { Order, Spot }
@@ -7,12 +7,15 @@ import ./voyage { Voyage }
 type Player = Int where 0 <= it < 5
 type CrewSize = Int where 3 <= it <= 5
 type Turns = Int where 0 <= it <= 20
+type Minutes = Int where 1 <= it <= 10
 
 type Step =
   | join(Player)
   | rejoin(Player)
   | reconnect(Player)  // Rejoins while the old connection is still open.
   | drop(Player)
+  | all_drop
+  | wait(Minutes)
   | start(Player, Harbor)
   | order(Player, Order)
   | change(Player, Order)
@@ -21,7 +24,13 @@ type Step =
   | chart(Player)
 
 // Five players of one ship, with all that each has been told.
-type Party { state: State, ids: List<ClientId>, told: List<Text>, commands_run: u64 = 0 }
+type Party {
+  state: State,
+  ids: List<ClientId>,
+  told: List<Text>,
+  commands_run: u64 = 0,
+  minutes: Int = 0,
+}
 
 // The first few have started a game, and let her drift for some turns, which takes her near piers.
 fn Party.new(harbor: Harbor = :quay, size: CrewSize = 3, turns: Turns = 0) -> Party {
@@ -39,7 +48,7 @@ fn Party.run(edit self, player: Player, command: Command) {
   @commands_run += 1
 
   // Two parties that have run as many commands make the same keys.
-  with Random = FakeRandom { seed: @commands_run } {
+  with Random = FakeRandom { seed: @commands_run }, Clock = clock_at(@minutes) {
     draft.run(edit tx, @ids[player], command) catch refusal {
       @told[player].add(refusal.line())
       return
@@ -49,21 +58,32 @@ fn Party.run(edit self, player: Player, command: Command) {
   @state = draft
 }
 
+fn Party.drop(edit self, player: Player) {
+  @disconnect(@ids[player])
+  @ids[player] = @state.connect()
+}
+
+fn Party.disconnect(edit self, id: ClientId) {
+  var tx = Tx.for_test()
+  with Clock = clock_at(@minutes) { @state.disconnect(edit tx, id) }
+}
+
+fn clock_at(minutes: Int) -> FakeClock {
+  FakeClock { passed: (1m * minutes).micros(), frozen: true }
+}
+
 fn Party.act(edit self, step: Step) {
   match step {
     :join(player) => @run(player, :join("hesper", "p{player}"))
     :rejoin(player) => @run(player, :rejoin("hesper", @key_of(player)))
     :reconnect(player) => {
-      var tx = Tx.for_test()
       stale = replace(edit @ids[player], @state.connect())
       @run(player, :rejoin("hesper", @key_of(player)))
-      @state.disconnect(edit tx, stale)
+      @disconnect(stale)
     }
-    :drop(player) => {
-      var tx = Tx.for_test()
-      @state.disconnect(edit tx, @ids[player])
-      @ids[player] = @state.connect()
-    }
+    :drop(player) => @drop(player)
+    :all_drop => for player in 0..5 { @drop(player) }
+    :wait(minutes) => @minutes += minutes
     :start(player, harbor) => @run(player, :start(harbor))
     :order(player, order) => @run(player, :order(order))
     :change(player, order) => @run(player, :change(order))
@@ -290,6 +310,7 @@ type Model {
   crew: List<Player> = [],  // in order of joining
   is_here: [Bool; 5] = [false; 5],
   voyage: Voyage? = none,
+  minutes_deserted: Int = 0,
   orders: Map<Player, Order> = Map(),
   rota: List<Player> = [],  // The first has the radio.
   news: List<Text> = [],    // What everyone here should have been told by the last step.
@@ -303,6 +324,8 @@ fn Model.act(edit self, step: Step) {
     }
     :rejoin(player) | :reconnect(player) => @is_here[player] = @crew.has(player)
     :drop(player) => @is_here[player] = false
+    :all_drop => for player in 0..5 { @act(:drop(player)) }
+    :wait(minutes) => @minutes_deserted += minutes
     :start(player, harbor) => if @is_here[player] and @voyage is none and @crew.size >= 3 {
       self = Model { crew: @crew, is_here: @is_here, voyage: Voyage(harbor), rota: @crew }
     }
@@ -319,8 +342,14 @@ fn Model.act(edit self, step: Step) {
     :chart(_) => {}
   }
 
-  if not @is_here.has(true) { @voyage = none }
-  if @voyage is not none and @awaited().is_empty() { @play_turn() }
+  if @is_here.has(true) {
+    @minutes_deserted = 0
+    if @voyage is not none and @awaited().is_empty() { @play_turn() }
+  } else {
+    @orders.clear()
+    if @minutes_deserted >= 10 { @voyage = none }
+  }
+
   if @voyage is none { @crew = @crew.filter(player => @is_here[player]) }
 }
 
@@ -375,6 +404,17 @@ test "seats, orders and the radio agree with the model" (
   steps: List<Step>,
 ) {
   _ = expect_model_agrees(harbor, size, steps.first_items(40))
+}
+
+test "they agree after a blip, whatever came before it and however long it lasts" (
+  size: CrewSize,
+  before: List<Step>,
+  minutes: Minutes,
+  first_back: Player,
+  after: List<Step>,
+) {
+  blip: List<Step> = [:all_drop, :wait(minutes), :rejoin(first_back)]
+  _ = expect_model_agrees(:quay, size, before.first_items(10) + blip + after.first_items(10))
 }
 
 // Generated games seldom last until their end.
