@@ -2,9 +2,7 @@
 
 ## Open questions
 
-- **Should a game outlast its connections?** Here it doesn't. If everyone is cut off at once, it's
-  lost, and a captain who's cut off when it ends never sees the account. The alternative is to keep
-  the ship and its last account for some minutes.
+None.
 
 ## Rules that must always hold
 
@@ -18,6 +16,8 @@
 8. My order goes in my seat, and the orders that a turn reports are the ones that moved the ship.
 9. A change never becomes an order for a turn in which its sender had sealed none, and the others
    learn nothing of it before the turn is played.
+10. A ship never moves while nobody is there, and a kept game goes on exactly as if that turn had
+    just begun.
 
 ## Other rules that a player would notice
 
@@ -42,12 +42,16 @@
   goes with the square of the speed, and is less if she can swing away. At 10 m/turn, a hit in line
   with her middle holes her, and one bow-on to a wall does 84%. Being holed outranks being berthed in
   the same turn.
-- A captain who leaves isn't waited for and doesn't get the radio. An order that they'd sealed stands,
-  and after that their tug rests. The game goes on even with fewer than three.
-- A seat is held for its key until the game ends. Rejoining closes the seat's old connection.
+- A captain who leaves isn't waited for and doesn't get the radio. An order that they'd sealed stands
+  while anyone's there, and after that their tug rests. The game goes on even with fewer than three.
+- A seat is held for its key until the game ends or is forgotten. Rejoining closes the seat's old
+  connection.
 - Once the server has decided to close a connection, nothing more that it sends is obeyed.
 - Nobody new can join during a game. Between games, anyone who knows a ship's name can.
-- A ship is forgotten when her last captain leaves, and nothing survives a restart.
+- A game is kept for 10 minutes from each time that its last captain leaves, by dropping or by `quit`.
+  Meanwhile it's still under way. Its sealed orders are discarded, so the first captain back is awaited.
+- At most 1,000 ships with nobody connected are kept, and the longest deserted is forgotten first. The
+  keys of whatever is forgotten are refused. Nothing survives a restart.
 - Names are 1 to 20 letters, digits or dashes, and are shown in lower case. A line is at most 1000
   bytes, with no control characters.
 - A connection is closed if it's silent for 10 minutes before joining or partway through a line, or if

@@ -57,6 +57,8 @@ runs out after 60 turns. Either way, you get an account of each scrape. NOTES.md
 A plain order always counts for the turn in which it arrives, even if you haven't yet seen that
 turn's chart. So use `change` for second thoughts: if it comes too late, it's refused.
 
+If your whole crew is cut off, you have 10 minutes to `rejoin`, and the unfinished turn starts afresh.
+
 Captains are trusted friends. Nothing stops one from signalling by timing or by rejoining, or from
 sending a flood of talk that disconnects a crewmate.
 
@@ -86,6 +88,8 @@ sending a flood of talk that disconnects a crewmate.
 - **Seats.** Three to five captains can start a game, and no other number. Captains and seats match one to
   one, and each seat keeps its name and key until the game ends. Leaving takes out that captain alone.
   Rejoining succeeds just with a captain's key, and gives back that captain's seat.
+- **Kept games.** When the last captain leaves, no turn is played. The ship, scrapes, tide, radio and
+  keys are as they were, and no order stays sealed.
 - **The radio.** During a game, only its holder's `say` is accepted. It moves only when a turn is
   played, and then to the next captain who's there. Whoever else comes and goes, a captain who stays
   has it within as many turns as there are seats.

@@ -12,6 +12,8 @@ import ./report
 import ./tug { Order }
 import ./voyage { Voyage }
 
+const keeping_time = 10m
+
 // Identifies a connection. An id is never used again.
 pub type ClientId = Int
 
@@ -21,7 +23,12 @@ pub data Notice { to: ClientId, text: Text }
 type Captain { name: Name, key: Text, client: ClientId }
 
 // A captain's place in the list is their seat in the game, so the list doesn't change during one.
-pub type Crew { ship: Name, captains: List<Captain> = [], game: Game? = none }
+pub type Crew {
+  ship: Name,
+  captains: List<Captain> = [],
+  game: Game? = none,
+  game_deserted_at: MonotonicTime = MonotonicTime.distant_past(),
+}
   claim @captains.size <= max_captains
   // Captains and seats match one to one, and no two captains share a name or a connection.
   claim if @game is some(game) { game.seat_count() == @captains.size }
@@ -37,6 +44,12 @@ pub fn Crew.is_deserted(self) -> Bool {
   claim result == every seat in 0..@captains.size { not @is_present(seat) }
 
   @present().is_empty()
+}
+
+// Nobody is here, and there's nothing left to come back for.
+pub fn Crew.has_lapsed(self, now: MonotonicTime) -> Bool {
+  has_kept_game = @game is not none and now - @game_deserted_at < keeping_time
+  not has_kept_game and @is_deserted()
 }
 
 pub fn Crew.join(edit self, client: ClientId, take name: Name) -> List<Notice> fails Refusal {
@@ -93,7 +106,7 @@ pub fn Crew.rejoin(edit self, client: ClientId, key: Str) -> (List<Notice>, Clie
   (notices, replaced)
 }
 
-pub fn Crew.leave(edit self, client: ClientId) -> List<Notice> {
+pub fn Crew.leave(edit self, client: ClientId, now: MonotonicTime) -> List<Notice> {
   // This captain goes and the others stay, even if that ends the game.
   claim every captain: Captain {
     @is_here(captain) == ((old self).is_here(captain) and captain.client != client)
@@ -113,6 +126,12 @@ pub fn Crew.leave(edit self, client: ClientId) -> List<Notice> {
     @captains == old @captains and @game is some(kept) and kept.is_start_of_turn(game)
   }
 
+  claim if old @game is not none and @is_deserted() {
+    every later: MonotonicTime {
+      if later - now < 10m { not @has_lapsed(later) }
+    }
+  }
+
   seat = @seat_of(client)
   news = "{@captains[seat].name} has left.\n"
   edit game = @game else {
@@ -121,7 +140,12 @@ pub fn Crew.leave(edit self, client: ClientId) -> List<Notice> {
   }
 
   game.mark_away(seat)
-  if @is_deserted() { return [] }
+  if @is_deserted() {
+    if edit @game is some(kept) { kept.restart_turn() }
+    @game_deserted_at = now
+    return []
+  }
+
   notices = @tell_all(news)
   notices + @advance()
 }
@@ -231,6 +255,7 @@ pub fn Crew.show_chart(self, client: ClientId) -> List<Notice> fails Refusal {
 // Plays the turn if nobody is awaited, and ends the game if that decides it.
 fn Crew.advance(edit self) -> List<Notice> {
   claim @has_same_company(old self)
+  claim @is_deserted() == (old self).is_deserted()
   claim if old @game is some(game)
       and every seat in 0..game.seat_count() { not game.is_awaited(seat) } {
     @has_played(game.voyage, game.sealed_orders(), (old self).names(), result)

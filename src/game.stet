@@ -130,6 +130,13 @@ pub fn Game.mark_back(edit self, seat: Size) {
   @seats[seat].is_away = false
 }
 
+pub fn Game.restart_turn(edit self) {
+  claim @is_start_of_turn(old self)
+  claim @seats == (old @seats).map(seat => Seat { ..seat, sealed: none })
+
+  for edit seat in @seats { seat.sealed = none }
+}
+
 // The order goes in its own captain's seat, and nothing else changes.
 pub spec fn only_order_changes(before: Game, after: Game, seat: Size, order: Order) -> Bool {
   was = before.seats.get(seat) else return false

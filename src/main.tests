@@ -257,9 +257,10 @@ test "a turn doesn't wait for a captain who has left" with scenarios {
     expect told.contains("Orders: ann rest, bob push A 1, cy rest.\n")
     expect told.ends_with("bob has the radio. Waiting for bob, cy.\n")
 
-    // Once they've all gone, the ship's name is free again.
+    // Once they've all been gone for 10 minutes, the ship's name is free again.
     close("bob")
     close("cy")
+    wait(10m + 1s)
     expect send("dee", "join hesper dee\n").ends_with("Captains: dee.\n")
   })
 }
@@ -384,8 +385,10 @@ test "a game is kept when its whole crew drops, and its turn starts afresh" with
   with_server(() => {
     gather("steady", ["x", "y", "z"])
     _ = send("x", "start\n")
-    rest_for(4, ["x", "y", "z"])
-    steady = receive("x")
+    rest_for(3, ["x", "y", "z"])
+    var steady = receive("x")
+    rest_for(1, ["x", "y", "z"])
+    steady += receive("x")
 
     rejoins = start_game_with_keys()
     rest_for(3, trio)

@@ -37,13 +37,14 @@ pub fn commands_tell_nothing(
   edit other: Crew,
   client: ClientId,
   command: Command,
+  now: MonotonicTime,
 ) -> ProofOnly<Bool> fails nothing {
   proved require one.differs_only_in_orders(other)
   claim result
 
   is_same = match command {
     :order(order) => return ordering_tells_nothing(edit one, edit other, client, order)
-    :quit => return leaving_tells_nothing(edit one, edit other, client)
+    :quit => return leaving_tells_nothing(edit one, edit other, client, now)
     :rejoin(_, key) => return rejoining_tells_nothing(edit one, edit other, client, key)
     :join(_, name) => reply(() => one.join(client, name)) == reply(() => other.join(client, name))
     :start(harbor) => reply(() => one.start(harbor)) == reply(() => other.start(harbor))
@@ -79,14 +80,20 @@ fn ordering_tells_nothing(
   proof_only(plays_turn or (told == other_told and one.differs_only_in_orders(other)))
 }
 
-fn leaving_tells_nothing(edit one: Crew, edit other: Crew, client: ClientId) -> ProofOnly<Bool>
-    fails nothing {
+fn leaving_tells_nothing(
+  edit one: Crew,
+  edit other: Crew,
+  client: ClientId,
+  now: MonotonicTime,
+) -> ProofOnly<Bool> fails nothing {
   proved require one.differs_only_in_orders(other)
   claim result
 
   spec plays_turn = one.waits_for_nobody_but(client)
-  told = one.leave(client)
-  other_told = other.leave(client)
+  told = one.leave(client, now)
+  other_told = other.leave(client, now)
+  prove plays_turn or not (one.is_deserted() or other.is_deserted())
+  prove plays_turn or one.differs_only_in_orders(other)
   proof same_roll_call(one, other)
   proof_only(plays_turn or (told == other_told and one.differs_only_in_orders(other)))
 }

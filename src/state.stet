@@ -1,6 +1,6 @@
 // The state that all connections share: the crews, and what each client has yet to be sent. A
 // change runs on a draft, so if it's refused or panics, the state stays as it was.
-import shared_state { SharedState, Table, Tx, Visitor }
+import shared_state { KeyQueue, SharedState, Table, Tx, Visitor }
 import tasks
 import ./command { Command, Name }
 import ./crew { ClientId, Crew, Notice }
@@ -8,6 +8,7 @@ import ./help
 import ./refusal { Refusal }
 
 const max_backlog = 64 << 10  // A client that's further behind than this is disconnected.
+const max_deserted_ships = 1000
 
 // Derive a client's own key from this one, by its id.
 pub const output_added = tasks.Notify.new()
@@ -21,12 +22,15 @@ pub shared port Shared = SharedState<State>
 
 pub type State {
   crews: Table<Text, Crew> = Table(),
+  // The ships with nobody connected, longest deserted first.
+  deserted: KeyQueue<Text> = KeyQueue(),
   clients: Table<ClientId, Client> = Table(),
   next_id: ClientId = 0,
 }
 
 fn State.visit_tables(edit self, edit visitor: Visitor) {
   @crews.visit(edit visitor)
+  @deserted.visit(edit visitor)
   @clients.visit(edit visitor)
 }
 
@@ -43,8 +47,9 @@ pub fn State.disconnect(edit self, edit tx: Tx, id: ClientId) {
   ship = @clients.at(id).ship
   @clients.remove(id)
   name = ship else return
-  notices = @crews.at_to_edit(name).leave(id)
-  if @crews.at(name).is_deserted() { @crews.remove(name) }
+  now = Clock.monotonic()
+  notices = @crews.at_to_edit(name).leave(id, now)
+  if @crews.at(name).is_deserted() { @keep_or_forget(name, now) }
   @deliver(edit tx, notices)
 }
 
@@ -53,9 +58,10 @@ pub fn State.run(edit self, edit tx: Tx, id: ClientId, command: Command) fails R
   claim if (old self).is_dismissed(id) { identical(self, old self) }
 
   if @is_dismissed(id) { return }
+  now = Clock.monotonic()
   notices: List<Notice> = match command {
-    :join(ship, name) => @join(id, ship, name)
-    :rejoin(ship, key) => @rejoin(edit tx, id, ship, key)
+    :join(ship, name) => @join(id, ship, name, now)
+    :rejoin(ship, key) => @rejoin(edit tx, id, ship, key, now)
     :start(harbor) => @crews.at_to_edit(@ship_of(id)).start(harbor)
     :order(order) => @crews.at_to_edit(@ship_of(id)).give_order(id, order)
     :change(order) => @crews.at_to_edit(@ship_of(id)).change_order(id, order)
@@ -99,22 +105,57 @@ fn State.deliver(edit self, edit tx: Tx, notices: [Notice]) {
 
 fn State.ship_of(self, id: ClientId) -> Name { @clients.at(id).ship else fail Refusal.not_aboard }
 
-fn State.join(edit self, id: ClientId, ship: Name, name: Name) -> List<Notice> {
+fn State.join(edit self, id: ClientId, ship: Name, name: Name, now: MonotonicTime) -> List<Notice> {
   if @is_aboard(id) { fail Refusal.already_aboard }
+  @forget_if_lapsed(ship, now)
   notices = @crews.get_or_insert(ship, Crew(ship)).join(id, name)
-  @clients.at_to_edit(id).ship = ship
+  @put_aboard(id, ship)
   notices
 }
 
-fn State.rejoin(edit self, edit tx: Tx, id: ClientId, ship: Name, key: Str) -> List<Notice> {
+fn State.rejoin(
+  edit self,
+  edit tx: Tx,
+  id: ClientId,
+  ship: Name,
+  key: Str,
+  now: MonotonicTime,
+) -> List<Notice> {
   if @is_aboard(id) { fail Refusal.already_aboard }
+  @forget_if_lapsed(ship, now)
   edit crew = @crews.get_to_edit(ship) else fail Refusal.wrong_key
   (notices, replaced) = crew.rejoin(id, key)
-  @clients.at_to_edit(id).ship = ship
+  @put_aboard(id, ship)
   if replaced is some(stale) {
     @clients.at_to_edit(stale).ship = none
     @dismiss(edit tx, stale, "You've rejoined from another connection.\n")
   }
 
   notices
+}
+
+fn State.put_aboard(edit self, id: ClientId, ship: Name) {
+  @clients.at_to_edit(id).ship = ship
+  @deserted.remove(ship)
+}
+
+// Deals with a ship whose last captain has just left.
+fn State.keep_or_forget(edit self, ship: Name, now: MonotonicTime) {
+  @deserted.push_back(ship)
+  @forget_if_lapsed(ship, now)
+  if @deserted.size() <= max_deserted_ships { return }
+
+  // A ship that has lapsed mustn't crowd out one that hasn't.
+  for other in @deserted.keys() { @forget_if_lapsed(other, now) }
+  if @deserted.size() > max_deserted_ships and @deserted.first() is some(oldest) { @forget(oldest) }
+}
+
+// No timer runs this. A lapsed ship stays in memory until her name or her room is wanted.
+fn State.forget_if_lapsed(edit self, ship: Text, now: MonotonicTime) {
+  if @crews.get(ship) is some(crew) and crew.has_lapsed(now) { @forget(ship) }
+}
+
+fn State.forget(edit self, ship: Text) {
+  @crews.remove(ship)
+  @deserted.remove(ship)
 }

@@ -59,6 +59,7 @@ fn Party.run(edit self, player: Player, command: Command) {
 }
 
 fn Party.drop(edit self, player: Player) {
+  @read_outboxes()  // An earlier drop in the same step may have played a turn.
   @disconnect(@ids[player])
   @ids[player] = @state.connect()
 }
@@ -249,8 +250,8 @@ test "whoever comes and goes, the radio's holder can speak and a game never stal
     }
   }
 
-  for player in 0..5 { party.act(:drop(player)) }
-  expect party.state.crews.is_empty()
+  for step in [Step.all_drop, :wait(10), :join(0), :drop(0)] { party.act(step) }
+  expect party.state.crews.is_empty() and party.state.deserted.is_empty()
 }
 
 // After each step, everyone tries to speak.
@@ -258,7 +259,7 @@ test "whoever comes and goes, no turn has two speakers" (size: CrewSize, steps: 
   var party = Party(size: size), speakers = Set<Player>()
   for step in [Step.say(0)] + steps.first_items(40) {
     heard = party.hear(step).join("")
-    if heard.contains("=== The end ===") or party.state.crews.is_empty() { return }
+    if heard.contains("=== The end ===") or heard.contains("joins the") { return }
     if heard.contains("Orders:") { speakers = Set() }
     for player in 0..5 {
       if party.hear(:say(player)).any(text => text.contains("[radio]")) { speakers.add(player) }
@@ -278,7 +279,7 @@ test "nobody hears from a connection that has been sent away, and it changes not
 ) {
   var party = Party(size: 4), tx = Tx.for_test()
   if not is_under_way {
-    for player in 0..4 { party.act(:drop(player)) }
+    for step in [Step.all_drop, :wait(10)] { party.act(step) }
     for player in 0..4 { party.act(:join(player)) }
   }
 
@@ -303,6 +304,30 @@ test "nobody hears from a connection that has been sent away, and it changes not
       expect state.clients.at(client) == party.state.clients.at(client)
     }
   }
+}
+
+// The last three players start a game on each of `count` other ships in turn, and drop.
+fn Party.desert_ships(edit self, prefix: Str, count: Int) {
+  for number in 0..count {
+    for player in 2..5 { @run(player, :join("{prefix}-{number}", "p{player}")) }
+    @run(2, :start(:quay))
+    for player in 2..5 { @drop(player) }
+  }
+}
+
+test "only the 1,000 ships that were deserted last are kept" {
+  var party = Party()
+  party.act(:all_drop)
+  party.desert_ships("early", 999)
+
+  // While someone is aboard she doesn't count, and then she goes to the back of the line.
+  expect party.hear(:rejoin(0))[0].contains("=== Turn 1 ===")
+  party.desert_ships("middle", 2)
+  expect party.state.crews.size() == 1001
+  expect not party.state.crews.has("early-0") and party.state.crews.has("early-1")
+  party.act(:drop(0))
+  expect party.state.crews.size() == 1000 and not party.state.crews.has("early-1")
+  expect party.hear(:rejoin(0))[0].contains("=== Turn 1 ===")
 }
 
 // A plain model of one ship's crew, written from NOTES.md. It uses neither Crew nor Game.
@@ -384,7 +409,8 @@ fn expect_model_agrees(harbor: Harbor, size: CrewSize, steps: [Step]) -> Text {
   var party = Party(harbor, size), model = Model {}
   for player in 0..size { model.act(:join(player)) }
   model.act(:start(0, harbor))
-  for step in steps {
+  drops = List.filled_by(5, player => Step.drop(player))
+  for step in steps.flat_map(step => if step is :all_drop { drops } else { [step] }) {
     model.news.clear()
     model.act(step)
     for player, heard in party.hear(step) {

@@ -47,6 +47,38 @@ fn play_longest_games(port: net.Port) {
   for client in clients { _ = read_through(client, "she's aground after 60 turns.") }
 }
 
+// Three captains start a game and leave. Returns the line that one of them can rejoin with.
+fn desert_ship(port: net.Port, ship: Str) -> Text {
+  var clients = List<net.Conn>(), told = ""
+  for captain in 0..3 {
+    client = net.connect("127.0.0.1", port)
+    client.add("join {ship} c{captain}\n".bytes)
+    told = read_through(client, "c{captain} joins")
+    clients.push(client)
+  }
+
+  clients[0].add("start\n".bytes)
+  for client in clients {
+    client.add("quit\n".bytes)
+    while client.next() is not none {}
+  }
+
+  (_, advice) = told.cut_text("connect again and type: ")
+  "{(advice else panic("no key was given")).lines()[0]}\n"
+}
+
+fn expect_reply(port: net.Port, line: Str, reply: Str) {
+  client = net.connect("127.0.0.1", port)
+  client.add("{line}quit\n".bytes)
+  _ = read_through(client, reply)
+}
+
+fn desert_too_many_ships(port: net.Port) {
+  rejoins = List.filled_by(1001, ship => desert_ship(port, "deserted-{ship}"))
+  expect_reply(port, rejoins[0], "No: no seat on that ship is being held for that key.\n")
+  expect_reply(port, rejoins[1], "c0 has the radio. Waiting for c2.\n")
+}
+
 fn main() {
   program = Env.get("PROGRAM") else panic("PROGRAM isn't set")
   port = settings.port("PORT") else panic("PORT isn't set")
@@ -56,6 +88,7 @@ fn main() {
   if Exec.stream(server, :output)?.next() is none { panic("the server didn't start") }
 
   send_long_lines(port)
+  desert_too_many_ships(port)
   play_longest_games(port)
 
   // On Windows, :term is a kill.
