@@ -434,6 +434,76 @@ test "captains who come back at once are all awaited, and a stranger is kept out
   })
 }
 
+const go_aboard: Str = "To go aboard again, type: join SHIP NAME\n"
+
+// From the final chart through the account.
+fn ending_in(text: Str) -> Text {
+  (_, ending) = text.cut_text("\n=== The end ===\n")
+  "\n=== The end ===\n{(ending else panic("the game hasn't ended")).cut_text("Type start").0}"
+}
+
+// ann and bob wreck her. Returns the ending that they're sent.
+fn wreck() -> Text {
+  loop {
+    _ = send("ann", "push k 3\n")
+    told = send("bob", "push l 3\n")
+    if told.contains("=== The end ===") { return ending_in(told) }
+  }
+}
+
+test "a captain who was cut off at the end can get the ending for 10 minutes" with scenarios {
+  with_server(() => {
+    rejoin = start_game_with_keys()[2]
+    close("cy")
+    rest_for(60, ["ann", "bob"])
+    ending = ending_in(receive("ann"))
+    expect ending.contains("The tide has gone, and she's aground after 60 turns.\n")
+    expect ending.contains("Her port bow struck the east wall at 4.0 m/turn: 15% damage.\n")
+    for name in ["ann", "bob"] { _ = send(name, "quit\n") }
+
+    wait(9m)
+    expect send("cy", rejoin) == "{help.greeting}{ending}{go_aboard}"
+    expect send("cy", "join hesper cy\n").ends_with("Captains: cy.\n")
+    expect send("stranger", "rejoin hesper {"0".repeat(32)}\n") == "{help.greeting}{no_seat}"
+    wait(2m)
+    expect send("late", rejoin) == "{help.greeting}{no_seat}"
+  })
+}
+
+test "a captain with a place gets the ending too, unless a new game is under way" with scenarios {
+  with_server(() => {
+    rejoins = start_game_with_keys()
+    close("cy")
+    ending = wreck()
+    newcomer = join_with_key("dee")
+    expect send("ann-2", rejoins[0]) == "{help.greeting}ann is back.\n{ending}"
+    expect send("dee-2", newcomer) == "{help.greeting}dee is back.\n"
+    expect receive("bob").ends_with("ann is back.\ndee is back.\n")
+
+    _ = send("ann-2", "start\n")
+    told = send("ann-3", rejoins[0])
+    expect told.contains("=== Turn 1 ===") and not told.contains("=== The end ===")
+    _ = receive("bob")
+    expect send("cy", rejoins[2]) == "{help.greeting}{ending}{go_aboard}"
+    expect send("cy", "rest\n") == "No: join a ship first: join SHIP NAME\n"
+    expect receive("bob") == ""
+  })
+}
+
+test "only a ship's latest ending is kept" with scenarios {
+  with_server(() => {
+    first_key = start_game_with_keys()[2]
+    close("cy")
+    _ = wreck()
+    second_key = join_with_key("cy")
+    _ = send("ann", "start mole\n")
+    close("cy")
+    ending = wreck()
+    expect send("cy", first_key) == "{help.greeting}{no_seat}"
+    expect send("cy", second_key) == "{ending}{go_aboard}"
+  })
+}
+
 test "three captains can berth her in every harbor, with 20 turns to spare" with scenarios {
   harbor = each(Harbor.all)
   turns = pilot.plan(harbor)
