@@ -1,6 +1,7 @@
 import clock { FakeClock, FakeRandom }
 import ./chart
 import ./harbor { Harbor }
+import ./report
 import ./tug { Order, Spot }
 import ./voyage { Voyage }
 
@@ -336,6 +337,9 @@ type Model {
   is_here: [Bool; 5] = [false; 5],
   voyage: Voyage? = none,
   minutes_deserted: Int = 0,
+  ending: Text = "",
+  minutes_since_end: Int = 0,
+  finishers: List<Player> = [],  // Their newest key is from the game that ended last.
   orders: Map<Player, Order> = Map(),
   rota: List<Player> = [],  // The first has the radio.
   news: List<Text> = [],    // What everyone here should have been told by the last step.
@@ -345,12 +349,16 @@ fn Model.act(edit self, step: Step) {
   match step {
     :join(player) => if @voyage is none and not @is_here[player] {
       @crew.push(player)
+      @finishers.retain(finisher => finisher != player)
       @is_here[player] = true
     }
     :rejoin(player) | :reconnect(player) => @is_here[player] = @crew.has(player)
     :drop(player) => @is_here[player] = false
     :all_drop => for player in 0..5 { @act(:drop(player)) }
-    :wait(minutes) => @minutes_deserted += minutes
+    :wait(minutes) => {
+      @minutes_deserted += minutes
+      @minutes_since_end += minutes
+    }
     :start(player, harbor) => if @is_here[player] and @voyage is none and @crew.size >= 3 {
       self = Model { crew: @crew, is_here: @is_here, voyage: Voyage(harbor), rota: @crew }
     }
@@ -388,6 +396,13 @@ fn Model.play_turn(edit self) {
   var voyage = @voyage else panic("there's no game")
   voyage.play(@orders.values())
   @voyage = if voyage.outcome() is none { voyage } else { none }
+  if voyage.outcome() is some(outcome) {
+    names = @crew.map(player => "p{player}")
+    @ending = report.ending(voyage, outcome, names).cut_text("Type start").0
+    @minutes_since_end = 0
+    @finishers = @crew
+  }
+
   given = @crew.map(player => "p{player} {(@orders.get(player) else :rest).words()}")
   @news.push("Orders: {given.join(", ")}.")
   @orders.clear()
@@ -404,6 +419,28 @@ fn Model.view(self, player: Player) -> Text {
   "{chart.draw(voyage)}p{@rota[0]} has the radio. Waiting for {awaited}.\n"
 }
 
+// The whole reply to a player's `rejoin` from a new connection.
+fn Model.welcome(self, player: Player) -> Text {
+  has_ending = @finishers.has(player) and @minutes_since_end < 10
+  if not @crew.has(player) {
+    if not has_ending { return Refusal.wrong_key.line() }
+    return "{@ending}To go aboard again, type: join SHIP NAME\n"
+  }
+
+  voyage = @voyage else return "p{player} is back.\n{if has_ending { @ending } else { "" }}"
+  var back = copy self
+  back.is_here[player] = true
+  "p{player} is back.\n\n=== Turn {voyage.turns_played + 1} ===\n{back.view(player)}"
+}
+
+// What a new connection would be told if it rejoined with this key.
+fn Party.welcome(self, key: Str) -> Text {
+  var probe = Party { ..self, told: List.filled(5, "") }
+  probe.ids[0] = probe.state.connect()
+  probe.read_outboxes()
+  probe.answers(0, :rejoin("hesper", key))[0]
+}
+
 // Returns all that the first player was told.
 fn expect_model_agrees(harbor: Harbor, size: CrewSize, steps: [Step]) -> Text {
   var party = Party(harbor, size), model = Model {}
@@ -418,6 +455,7 @@ fn expect_model_agrees(harbor: Harbor, size: CrewSize, steps: [Step]) -> Text {
         heard.lines().filter(line => line.starts_with("Orders:") or line.starts_with("[radio]"))
       expect news.join("\n") == if model.is_here[player] { model.news.join("\n") } else { "" }
       expect party.hear(:chart(player))[player].ends_with(model.view(player))
+      expect party.welcome(party.key_of(player)) == model.welcome(player)
     }
   }
 
@@ -441,6 +479,18 @@ test "they agree after a blip, whatever came before it and however long it lasts
 ) {
   blip: List<Step> = [:all_drop, :wait(minutes), :rejoin(first_back)]
   _ = expect_model_agrees(:quay, size, before.first_items(10) + blip + after.first_items(10))
+}
+
+test "they agree on who gets an ending, whoever missed it and whatever follows" (
+  size: CrewSize,
+  absent: List<Player>,
+  between: List<Step>,
+  after: List<Step>,
+) {
+  wreck = List.filled(14, Step.all_order(:work(:push, :k, 3)))
+  drops = absent.first_items(2).map(player => Step.drop(player))
+  steps = drops + wreck + between.first_items(8) + wreck + after.first_items(8)
+  _ = expect_model_agrees(:quay, size, steps + [:wait(5), :all_drop, :wait(4), :wait(1)])
 }
 
 // Generated games seldom last until their end.
