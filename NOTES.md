@@ -18,6 +18,7 @@ None.
    learn nothing of it before the turn is played.
 10. A ship never moves while nobody is there, and a kept game goes on exactly as if that turn had
     just begun.
+11. Only a key from that game gets its seat or its kept ending.
 
 ## Other rules that a player would notice
 
@@ -50,8 +51,14 @@ None.
 - Nobody new can join during a game. Between games, anyone who knows a ship's name can.
 - A game is kept for 10 minutes from each time that its last captain leaves, by dropping or by `quit`.
   Meanwhile it's still under way. Its sealed orders are discarded, so the first captain back is awaited.
-- At most 1,000 ships with nobody connected are kept, and the longest deserted is forgotten first. The
-  keys of whatever is forgotten are refused. Nothing survives a restart.
+- For 10 minutes after a game ends, `rejoin` with any of its keys gets its ending, from the final chart
+  through the account, without the advice to type `start`. A captain who still has a place aboard takes
+  it back first, and gets no ending if a new game is under way. One who hasn't gets it either way, is
+  told how to join, and isn't aboard, and nobody else is told.
+- Only a ship's latest ending is kept, and it never stops anyone joining or starting.
+- At most 1,000 ships with nobody connected are kept, for a game or an ending, and the longest deserted
+  is forgotten first. Fetching an ending doesn't count as being connected. The keys of whatever is
+  forgotten are refused. Nothing survives a restart.
 - Names are 1 to 20 letters, digits or dashes, and are shown in lower case. A line is at most 1000
   bytes, with no control characters.
 - A connection is closed if it's silent for 10 minutes before joining or partway through a line, or if

@@ -58,6 +58,7 @@ A plain order always counts for the turn in which it arrives, even if you haven'
 turn's chart. So use `change` for second thoughts: if it comes too late, it's refused.
 
 If your whole crew is cut off, you have 10 minutes to `rejoin`, and the unfinished turn starts afresh.
+If you miss the end of a game, `rejoin` within 10 minutes gets you its final chart and account.
 
 Captains are trusted friends. Nothing stops one from signalling by timing or by rejoining, or from
 sending a flood of talk that disconnects a crewmate.
@@ -90,6 +91,9 @@ sending a flood of talk that disconnects a crewmate.
   Rejoining succeeds just with a captain's key, and gives back that captain's seat.
 - **Kept games.** When the last captain leaves, no turn is played. The ship, scrapes, tide, radio and
   keys are as they were, and no order stays sealed.
+- **Kept endings.** A crew keeps the ending that it last sent, with just that game's keys. Looking it up
+  succeeds just with one of those keys, within 10 minutes of the end. That `rejoin` then sends it, and
+  that nothing else does, are only tested.
 - **The radio.** During a game, only its holder's `say` is accepted. It moves only when a turn is
   played, and then to the next captain who's there. Whoever else comes and goes, a captain who stays
   has it within as many turns as there are seats.
@@ -113,6 +117,8 @@ an overflow.
 
 - The right players get the right charts, orders and speech, against a plain model of a crew, with
   generated commands. Two such runs that differ in one order look the same to everyone else.
+- When a deserted ship is forgotten, and the whole answer to each `rejoin`, against that same model.
+  The limit of 1,000 ships has tests of its own, one of them on the built server.
 - Each spot's water, against a plain model, at every whole degree and all over each harbor.
 - Her slide, swing and momentum in open water, against a plain model, with generated orders.
 - Bounces, including that piers neither hold nor fling her, with generated voyages.

@@ -22,12 +22,16 @@ pub data Notice { to: ClientId, text: Text }
 // `key` is only told to this captain, and lets them take their seat back from a new connection.
 type Captain { name: Name, key: Text, client: ClientId }
 
+// How a game ended, with the keys of all its captains, for any who missed it.
+type Ending { text: Text, keys: List<Text>, at: MonotonicTime }
+
 // A captain's place in the list is their seat in the game, so the list doesn't change during one.
 pub type Crew {
   ship: Name,
   captains: List<Captain> = [],
   game: Game? = none,
   game_deserted_at: MonotonicTime = MonotonicTime.distant_past(),
+  ending: Ending? = none,
 }
   claim @captains.size <= max_captains
   // Captains and seats match one to one, and no two captains share a name or a connection.
@@ -36,6 +40,14 @@ pub type Crew {
   // While a game goes on, each seat stays with the same name and key.
   claim every method {
     if old @game is not none and @game is not none { keep_their_seats(old @captains, @captains) }
+  }
+  // The ending that's kept is the latest game's, and has just that game's keys.
+  claim every method {
+    if old @game is not none and @game is none {
+      @ending is some(ending) and ending.keys == (old @captains).map(captain => captain.key)
+    } else {
+      @ending == old @ending
+    }
   }
 
 pub fn Crew.new(take ship: Name) -> Crew { Crew { ship } }
@@ -48,9 +60,12 @@ pub fn Crew.is_deserted(self) -> Bool {
 
 // Nobody is here, and there's nothing left to come back for.
 pub fn Crew.has_lapsed(self, now: MonotonicTime) -> Bool {
-  has_kept_game = @game is not none and now - @game_deserted_at < keeping_time
-  not has_kept_game and @is_deserted()
+  has_kept_game = @game is not none and is_recent(@game_deserted_at, now)
+  has_kept_ending = @ending is some(ending) and is_recent(ending.at, now)
+  not has_kept_game and not has_kept_ending and @is_deserted()
 }
+
+fn is_recent(time: MonotonicTime, now: MonotonicTime) -> Bool { now - time < keeping_time }
 
 pub fn Crew.join(edit self, client: ClientId, take name: Name) -> List<Notice> fails Refusal {
   require @captains.all(captain => captain.client != client)
@@ -77,9 +92,17 @@ pub fn Crew.join(edit self, client: ClientId, take name: Name) -> List<Notice> f
   notices + @tell_all("{name} joins the {@ship}. Captains: {@names().join(", ")}.\n")
 }
 
+pub fn Crew.has_place_for(self, key: Str) -> Bool {
+  @captains.any(captain => sha256.constant_time_eq(captain.key, key))
+}
+
 // Also returns the connection that held the seat, if that's still open. A dead one can look so.
-pub fn Crew.rejoin(edit self, client: ClientId, key: Str) -> (List<Notice>, ClientId?)
-    fails Refusal {
+pub fn Crew.rejoin(
+  edit self,
+  client: ClientId,
+  key: Str,
+  now: MonotonicTime,
+) -> (List<Notice>, ClientId?) fails Refusal {
   require @captains.all(captain => captain.client != client)
   claim succeeds == (old @captains).any(captain => captain.key == key)
   claim if fails { self == old self }
@@ -88,7 +111,7 @@ pub fn Crew.rejoin(edit self, client: ClientId, key: Str) -> (List<Notice>, Clie
   claim if (old @captains).find_where(captain => captain.key == key) is some(own) {
     @captains == (old @captains).with_item_at(own, Captain { ..(old @captains)[own], client })
       and (if old @game is some(game) {
-        @game is some(now) and only_presence_changes(game, now, own, false)
+        @game is some(changed) and only_presence_changes(game, changed, own, false)
       })
       and every seat in 0..@captains.size {
         @is_present(seat) == (seat == own or (old self).is_present(seat))
@@ -102,8 +125,35 @@ pub fn Crew.rejoin(edit self, client: ClientId, key: Str) -> (List<Notice>, Clie
   if edit @game is some(game) { game.mark_back(seat) }
 
   var notices = @tell_all("{@captains[seat].name} is back.\n")
-  if @game is not none { notices += @show_chart(client) }
+  if @game is not none {
+    notices += @show_chart(client)
+  } else if @ending_for(key, now) is some(text) {
+    notices.push(Notice { to: client, text })
+  }
+
   (notices, replaced)
+}
+
+// Answers the `rejoin` of a captain who no longer has a place aboard.
+pub fn Crew.show_ending(self, client: ClientId, key: Str, now: MonotonicTime) -> List<Notice>
+    fails Refusal {
+  claim succeeds == (@ending_for(key, now) is not none)
+  claim if succeeds { result is [notice] and notice.to == client }
+
+  ending = @ending_for(key, now) else fail Refusal.wrong_key
+  [Notice { to: client, text: "{ending}To go aboard again, type: join SHIP NAME\n" }]
+}
+
+fn Crew.ending_for(self, key: Str, now: MonotonicTime) -> Text? {
+  claim if @ending is some(kept) and kept.keys.any(each => each == key) and now - kept.at < 10m {
+    result == kept.text
+  } else {
+    result is none
+  }
+
+  ending = try @ending
+  has_key = ending.keys.any(each => sha256.constant_time_eq(each, key))
+  if has_key and is_recent(ending.at, now) { ending.text } else { none }
 }
 
 pub fn Crew.leave(edit self, client: ClientId, now: MonotonicTime) -> List<Notice> {
@@ -115,7 +165,7 @@ pub fn Crew.leave(edit self, client: ClientId, now: MonotonicTime) -> List<Notic
   // Those who stay aren't kept waiting for this captain, and aren't played without.
   claim if old @game is some(game) and not @is_deserted() {
     if are_others_ready(game, (old self).seat_of(client)) {
-      @has_played(game.voyage, game.sealed_orders(), (old self).names(), result)
+      @has_played(game.voyage, game.sealed_orders(), (old self).names(), now, result)
     } else {
       @is_waiting(game.voyage, game.sealed_orders())
     }
@@ -147,7 +197,7 @@ pub fn Crew.leave(edit self, client: ClientId, now: MonotonicTime) -> List<Notic
   }
 
   notices = @tell_all(news)
-  notices + @advance()
+  notices + @advance(now)
 }
 
 pub fn Crew.start(edit self, harbor: Harbor) -> List<Notice> fails Refusal {
@@ -162,7 +212,12 @@ pub fn Crew.start(edit self, harbor: Harbor) -> List<Notice> fails Refusal {
   @tell_all("The {@ship} is coming in. Your task: {harbor.task}.\n{opening}")
 }
 
-pub fn Crew.give_order(edit self, client: ClientId, order: Order) -> List<Notice> fails Refusal {
+pub fn Crew.give_order(
+  edit self,
+  client: ClientId,
+  order: Order,
+  now: MonotonicTime,
+) -> List<Notice> fails Refusal {
   claim succeeds
     == (old @game is some(game)
       and not game.has_sealed((old self).seat_of(client))
@@ -183,11 +238,11 @@ pub fn Crew.give_order(edit self, client: ClientId, order: Order) -> List<Notice
     seat = (old self).seat_of(client)
     sealed = game.sealed_orders().with_item_at(seat, order)
     if are_others_ready(game, seat) {
-      @has_played(game.voyage, sealed, (old self).names(), result)
+      @has_played(game.voyage, sealed, (old self).names(), now, result)
     } else {
       @captains == old @captains
-        and @game is some(now)
-        and only_order_changes(game, now, seat, order)
+        and @game is some(changed)
+        and only_order_changes(game, changed, seat, order)
         and result == acknowledge(@captains[seat], order, @present())
     }
   }
@@ -196,7 +251,7 @@ pub fn Crew.give_order(edit self, client: ClientId, order: Order) -> List<Notice
   edit game = @game else fail Refusal.no_game
   game.seal(seat, order)
   notices = acknowledge(@captains[seat], order, @present())
-  notices + @advance()
+  notices + @advance(now)
 }
 
 pub fn Crew.change_order(edit self, client: ClientId, order: Order) -> List<Notice> fails Refusal {
@@ -253,12 +308,12 @@ pub fn Crew.show_chart(self, client: ClientId) -> List<Notice> fails Refusal {
 }
 
 // Plays the turn if nobody is awaited, and ends the game if that decides it.
-fn Crew.advance(edit self) -> List<Notice> {
+fn Crew.advance(edit self, now: MonotonicTime) -> List<Notice> {
   claim @has_same_company(old self)
   claim @is_deserted() == (old self).is_deserted()
   claim if old @game is some(game)
       and every seat in 0..game.seat_count() { not game.is_awaited(seat) } {
-    @has_played(game.voyage, game.sealed_orders(), (old self).names(), result)
+    @has_played(game.voyage, game.sealed_orders(), (old self).names(), now, result)
   } else {
     self == old self and result.is_empty()
   }
@@ -273,9 +328,10 @@ fn Crew.advance(edit self) -> List<Notice> {
   }
 
   ending = report.ending(game.voyage, outcome, names)
+  @ending = Ending { text: ending, keys: @captains.map(captain => captain.key), at: now }
   @captains = @present()
   @game = none
-  @tell_all(played + ending)
+  @tell_all(played + ending + report.how_to_play_again)
 }
 
 fn Crew.seat_of(self, client: ClientId) -> Size {

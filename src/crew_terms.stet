@@ -35,12 +35,13 @@ spec fn Crew.is_waiting(self, voyage: Voyage, sealed: [Order?]) -> Bool {
 }
 
 // The sealed orders have moved the ship, and everyone here has been sent the report of those same
-// orders. If that ended the game, they've been sent its ending too.
+// orders. If that ended the game, they've been sent its ending too, and the same ending is kept.
 spec fn Crew.has_played(
   self,
   before: Voyage,
   sealed: [Order?],
   names: [Text],
+  now: MonotonicTime,
   notices: [Notice],
 ) -> Bool {
   orders = sealed.map(order => order else :rest)
@@ -49,7 +50,12 @@ spec fn Crew.has_played(
   voyage = before.after(orders)
   played = report.turn_played(voyage, orders, names)
   if voyage.outcome() is some(outcome) {
-    @game is none and @tells_everyone(notices, played + report.ending(voyage, outcome, names))
+    ending = report.ending(voyage, outcome, names)
+    @game is none
+      and @tells_everyone(notices, played + ending + report.how_to_play_again)
+      and @ending is some(kept)
+      and kept.text == ending
+      and kept.at == now
   } else {
     @game is some(game)
       and game.voyage == voyage

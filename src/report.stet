@@ -4,6 +4,9 @@ import ./game { Game }
 import ./tug { Order }
 import ./voyage { Outcome, Scrape, Voyage }
 
+pub const how_to_play_again: Str =
+  "Type start to play again, and name a harbor if you like: quay, mole or dock.\n"
+
 pub fn turn_opening(game: Game, names: [Text]) -> Text {
   awaited = game.awaited_seats().map(seat => names[seat])
   title = "\n=== Turn {game.voyage.turns_played + 1} ===\n"
@@ -29,9 +32,8 @@ pub fn ending(voyage: Voyage, outcome: Outcome, names: [Text]) -> Text {
 
   summary = "\n=== The end ===\n" + chart.draw(voyage) + verdict
   scrapes = account(voyage.scrapes, names)
-  advice = "Type start to play again, and name a harbor if you like: quay, mole or dock.\n"
-  proof longer_text_has_them(summary, scrapes, advice, voyage.scrapes.map(describe))
-  summary + scrapes + advice
+  proof longer_text_has_them(summary, scrapes, voyage.scrapes.map(describe))
+  summary + scrapes
 }
 
 fn account(scrapes: [Scrape], names: [Text]) -> Text {
@@ -86,17 +88,17 @@ proof fn one_more_in_order(text: [u8], pieces: [Text], at: Size, suffix: [u8]) {
   prove appears_at(whole, pieces[at], text.size) and whole[..text.size] == text
 }
 
-proof fn longer_text_has_them(prefix: [u8], text: [u8], suffix: [u8], pieces: [Text]) {
+proof fn longer_text_has_them(prefix: [u8], text: [u8], pieces: [Text]) {
   require has_in_order(text, pieces)
-  claim has_in_order(prefix + text + suffix, pieces)
+  claim has_in_order(prefix + text, pieces)
 
   last = pieces.last() else return
   rest = pieces[..pieces.size - 1]
-  whole = prefix + text + suffix
+  whole = prefix + text
   prove every at in 0..=text.size {
     if appears_at(text, last, at) and has_in_order(text[..at], rest) { has_in_order(whole, pieces) }
   } by {
-    longer_text_has_them(prefix, text[..at], [], rest)
+    longer_text_has_them(prefix, text[..at], rest)
     prove appears_at(whole, last, prefix.size + at)
   }
 }

@@ -13,14 +13,15 @@ pub fn sealing_tells_nothing(
   client: ClientId,
   order: Order,
   other_order: Order,
+  now: MonotonicTime,
 ) -> ProofOnly<Bool> fails nothing {
   claim result
 
   var one = copy crew, other = copy crew
 
   // A refused order isn't sealed, and has no notices.
-  told = one.give_order(client, order) catch _ { return proof_only(true) }
-  other_told = other.give_order(client, other_order) catch _ { return proof_only(true) }
+  told = one.give_order(client, order, now) catch _ { return proof_only(true) }
+  other_told = other.give_order(client, other_order, now) catch _ { return proof_only(true) }
   prove crew.waits_for_nobody_but(client) or one.differs_only_in_orders(other)
   proof_only(
     crew.waits_for_nobody_but(client)
@@ -43,9 +44,12 @@ pub fn commands_tell_nothing(
   claim result
 
   is_same = match command {
-    :order(order) => return ordering_tells_nothing(edit one, edit other, client, order)
+    :order(order) => return ordering_tells_nothing(edit one, edit other, client, order, now)
     :quit => return leaving_tells_nothing(edit one, edit other, client, now)
-    :rejoin(_, key) => return rejoining_tells_nothing(edit one, edit other, client, key)
+    :rejoin(_, key) if not one.has_place_for(key) => not other.has_place_for(key)
+      and reply(() => one.show_ending(client, key, now))
+        == reply(() => other.show_ending(client, key, now))
+    :rejoin(_, key) => return rejoining_tells_nothing(edit one, edit other, client, key, now)
     :join(_, name) => reply(() => one.join(client, name)) == reply(() => other.join(client, name))
     :start(harbor) => reply(() => one.start(harbor)) == reply(() => other.start(harbor))
     :change(order) =>
@@ -65,6 +69,7 @@ fn ordering_tells_nothing(
   edit other: Crew,
   client: ClientId,
   order: Order,
+  now: MonotonicTime,
 ) -> ProofOnly<Bool> fails nothing {
   proved require one.differs_only_in_orders(other)
   claim result
@@ -73,8 +78,8 @@ fn ordering_tells_nothing(
   seat = one.seat_of(client)
   other_seat = other.seat_of(client)
   prove seat == other_seat
-  told = reply(() => one.give_order(client, order))
-  other_told = reply(() => other.give_order(client, order))
+  told = reply(() => one.give_order(client, order, now))
+  other_told = reply(() => other.give_order(client, order, now))
   spec plays_turn = is_last and told is :told(_) and other_told is :told(_)
   proof same_roll_call(one, other)
   proof_only(plays_turn or (told == other_told and one.differs_only_in_orders(other)))
@@ -103,12 +108,13 @@ fn rejoining_tells_nothing(
   edit other: Crew,
   client: ClientId,
   key: Str,
+  now: MonotonicTime,
 ) -> ProofOnly<Bool> fails nothing {
   proved require one.differs_only_in_orders(other)
   claim result
 
-  told = reply(() => one.rejoin(client, key))
-  other_told = reply(() => other.rejoin(client, key))
+  told = reply(() => one.rejoin(client, key, now))
+  other_told = reply(() => other.rejoin(client, key, now))
   prove (told is :told(_)) == (other_told is :told(_))
   prove if told is :told((_, replaced)) and other_told is :told((_, other_replaced)) {
     replaced == other_replaced
@@ -126,6 +132,7 @@ fn reply<T>(act: fn() -> T fails Refusal) -> Reply<T> {
 spec fn Crew.differs_only_in_orders(self, other: Crew) -> Bool {
   @ship == other.ship
     and @captains == other.captains
+    and @ending == other.ending
     and @game is some(game)
     and other.game is some(other_game)
     and game.differs_only_in_orders(other_game)

@@ -63,7 +63,7 @@ pub fn State.run(edit self, edit tx: Tx, id: ClientId, command: Command) fails R
     :join(ship, name) => @join(id, ship, name, now)
     :rejoin(ship, key) => @rejoin(edit tx, id, ship, key, now)
     :start(harbor) => @crews.at_to_edit(@ship_of(id)).start(harbor)
-    :order(order) => @crews.at_to_edit(@ship_of(id)).give_order(id, order)
+    :order(order) => @crews.at_to_edit(@ship_of(id)).give_order(id, order, now)
     :change(order) => @crews.at_to_edit(@ship_of(id)).change_order(id, order)
     :chart => @crews.at(@ship_of(id)).show_chart(id)
     :say(message) => @crews.at(@ship_of(id)).say(id, message)
@@ -124,7 +124,8 @@ fn State.rejoin(
   if @is_aboard(id) { fail Refusal.already_aboard }
   @forget_if_lapsed(ship, now)
   edit crew = @crews.get_to_edit(ship) else fail Refusal.wrong_key
-  (notices, replaced) = crew.rejoin(id, key)
+  if not crew.has_place_for(key) { return crew.show_ending(id, key, now) }
+  (notices, replaced) = crew.rejoin(id, key, now)
   @put_aboard(id, ship)
   if replaced is some(stale) {
     @clients.at_to_edit(stale).ship = none

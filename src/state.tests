@@ -331,6 +331,30 @@ test "only the 1,000 ships that were deserted last are kept" {
   expect party.hear(:rejoin(0))[0].contains("=== Turn 1 ===")
 }
 
+fn Party.wreck(edit self) {
+  while not @hear(:all_order(:work(:push, :k, 3))).any(text => text.contains("=== The end ===")) {}
+}
+
+test "a kept ending counts as one of the 1,000, and reading it doesn't save it" {
+  var party = Party()
+  party.wreck()
+  party.act(:all_drop)
+  party.desert_ships("later", 999)
+  expect party.hear(:rejoin(0))[0].contains("=== The end ===")
+  party.desert_ships("last", 1)
+  expect party.hear(:rejoin(0))[0] == Refusal.wrong_key.line()
+}
+
+test "an ending that has lapsed doesn't crowd out a game that was deserted before it" {
+  var party = Party()
+  party.wreck()
+  for step in [Step.drop(2), :wait(9)] { party.act(step) }
+  party.desert_ships("early", 1)
+  for step in [Step.all_drop, :wait(1)] { party.act(step) }
+  party.desert_ships("later", 999)
+  expect party.state.crews.has("early-0") and not party.state.crews.has("hesper")
+}
+
 // A plain model of one ship's crew, written from NOTES.md. It uses neither Crew nor Game.
 type Model {
   crew: List<Player> = [],  // in order of joining
@@ -360,7 +384,8 @@ fn Model.act(edit self, step: Step) {
       @minutes_since_end += minutes
     }
     :start(player, harbor) => if @is_here[player] and @voyage is none and @crew.size >= 3 {
-      self = Model { crew: @crew, is_here: @is_here, voyage: Voyage(harbor), rota: @crew }
+      @voyage = Voyage(harbor)
+      @rota = @crew
     }
     :order(player, order) | :change(player, order) => if @is_here[player]
         and @orders.has(player) == (step is :change(_, _))
@@ -394,11 +419,13 @@ fn Model.pass_radio(edit self) { @rota = @rota[1..] + @rota[..1] }
 
 fn Model.play_turn(edit self) {
   var voyage = @voyage else panic("there's no game")
-  voyage.play(@orders.values())
+  as_submitted = voyage.after(@orders.values())
+  voyage.play(@crew.map(player => @orders.get(player) else :rest))  // The account goes by seat.
+  expect voyage.ship == as_submitted.ship and voyage.damage() == as_submitted.damage()
   @voyage = if voyage.outcome() is none { voyage } else { none }
   if voyage.outcome() is some(outcome) {
     names = @crew.map(player => "p{player}")
-    @ending = report.ending(voyage, outcome, names).cut_text("Type start").0
+    @ending = report.ending(voyage, outcome, names)
     @minutes_since_end = 0
     @finishers = @crew
   }
