@@ -82,6 +82,19 @@ test "a typo, an overlong line or a long silence doesn't end a connection" with 
   })
 }
 
+const too_long: Str = "No: a line can be at most 1000 bytes long.\n"
+
+test "an unfinished long line doesn't stop a captain's notices" with scenarios {
+  with_server(() => {
+    start_game()
+    expect send("bob", "x".repeat(1500)) == ""
+    _ = send("ann", "say hello\n")
+    expect receive("bob") == "[radio] ann: hello\n"
+    expect send("bob", " rest\n") == too_long
+    expect send("bob", "chart\n").ends_with("Waiting for ann, bob, cy.\n")
+  })
+}
+
 test "a silent visitor who never joins is sent away" with scenarios {
   with_server(() => {
     _ = send("visitor", "help\n")
