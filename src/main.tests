@@ -95,6 +95,41 @@ test "an unfinished long line doesn't stop a captain's notices" with scenarios {
   })
 }
 
+type PieceSize = Int where 1 <= it <= 3000
+
+// bob sends a `help` that's padded with blanks, so any tail of his line could pass for a command.
+fn expect_notices_during_line(sizes: [PieceSize], line_end: Str) {
+  gather("hesper", ["ann", "bob"])
+  for size in sizes {
+    expect send("bob", " ".repeat(size)) == ""
+    _ = send("ann", "say hello\n")
+    expect receive("bob") == "[radio] ann: hello\n"
+  }
+
+  answer = if sizes.sum() + "help".size > 1000 { too_long } else { help.commands }
+  expect send("bob", "help{line_end}say over\n") == "{answer}[radio] bob: over\n"
+}
+
+test "however a line is split, notices get through and it's answered once" (sizes: List<PieceSize>)
+    with scenarios {
+  with_server(() => expect_notices_during_line(sizes.first_items(6), "\n"))
+}
+
+test "the same goes for a line that's close to the limit" with scenarios {
+  with_server(() => expect_notices_during_line([each(996..=1002)], each("\n", "\r\n")))
+}
+
+test "a captain who's silent partway through a line of any length is sent away" with scenarios {
+  with_server(() => {
+    gather("hesper", ["ann", "bob"])
+    _ = send("bob", "x".repeat(each(500, 1500)))
+    wait(9m)
+    _ = send("ann", "say hello\n")
+    wait(2m)
+    expect receive("bob") == "[radio] ann: hello\nYou've been quiet for too long. Goodbye.\n"
+  })
+}
+
 test "a silent visitor who never joins is sent away" with scenarios {
   with_server(() => {
     _ = send("visitor", "help\n")
