@@ -60,6 +60,7 @@ None.
   is forgotten first. Fetching an ending doesn't count as being connected. The keys of whatever is
   forgotten are refused. Nothing survives a restart.
 - Names are 1 to 20 letters, digits or dashes, and are shown in lower case. A line is at most 1000
-  bytes, with no control characters.
+  bytes, with no control characters. A longer one is refused once, when it ends, and none of it is
+  obeyed. Notices keep coming while a line is unfinished.
 - A connection is closed if it's silent for 10 minutes before joining or partway through a line, or if
   it falls more than 64 KB behind in reading.

@@ -124,8 +124,8 @@ an overflow.
 - Bounces, including that piers neither hold nor fling her, with generated voyages.
 - Whether she's berthed, holed or out of tide, and that an autopilot's three tugs can win each harbor
   without a scratch.
-- The chart, the commands, captains who act at once, slow readers and shutdown. A script plays 60
-  five-captain games at once on the built server.
+- The chart, the commands, captains who act at once, split lines, slow readers and shutdown. A script
+  plays 60 five-captain games at once on the built server.
 
 ## The code
 

@@ -27,6 +27,7 @@ fn disconnect(id: ClientId) {
 
 pub fn handle_connection(edit connection: listener.Connection) {
   session = Session { id: shared_state.change(Shared, (state, _) => state.connect()) }
+  var is_overlong = false  // The start of the line that's arriving has been dropped.
   loop {
     outbox = shared_state.change(Shared, (state, _) => state.take_outbox(session.id))
     connection.send(outbox.text)
@@ -38,7 +39,19 @@ pub fn handle_connection(edit connection: listener.Connection) {
     }
 
     connection.mark_idle()
-    if next_line(edit connection, session.id) is some(line) { run_line(session.id, line) }
+    arrived = next_line(edit connection, session.id) catch :too_long {
+      drop_line_so_far(edit connection)
+      is_overlong = true
+      continue
+    }
+
+    line = arrived else continue
+    if is_overlong {
+      tell(session.id, "No: a line can be at most {max_line_size} bytes long.\n")
+      is_overlong = false
+    } else {
+      run_line(session.id, line)
+    }
   }
 }
 
@@ -48,11 +61,13 @@ fn next_line(edit connection: listener.Connection, id: ClientId) -> List<u8>? {
     max_line_size,
     output_added.derive(id),
     () => shared_state.read(Shared, state => state.has_output(id)),
-  ) catch :too_long {
-    connection.skip_line()
-    tell(id, "No: a line can be at most {max_line_size} bytes long.\n")
-    none
-  }
+  )
+}
+
+// This mustn't wait for the line's end, as nothing could be sent meanwhile. It leaves one byte, so
+// that the line still counts as unfinished, and `read_timeout` applies.
+fn drop_line_so_far(edit connection: listener.Connection) {
+  connection.skip(connection.buffered().find_or_end('\n') - 1)
 }
 
 fn run_line(id: ClientId, line: [u8]) {
