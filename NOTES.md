@@ -50,7 +50,8 @@ None.
 - Once the server has decided to close a connection, nothing more that it sends is obeyed.
 - Nobody new can join during a game. Between games, anyone who knows a ship's name can.
 - A game is kept for 10 minutes from each time that its last captain leaves, by dropping or by `quit`.
-  Meanwhile it's still under way. Its sealed orders are discarded, so the first captain back is awaited.
+  Meanwhile it's still under way. Its sealed orders are discarded, so the first captain back is
+  awaited. Drops are taken one at a time, so if those who are awaited go first, the turn is still played.
 - For 10 minutes after a game ends, `rejoin` with any of its keys gets its ending, from the final chart
   through the account, without the advice to type `start`. A captain who still has a place aboard takes
   it back first, and gets no ending if a new game is under way. One who hasn't gets it either way, is

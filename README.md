@@ -78,17 +78,17 @@ sending a flood of talk that disconnects a crewmate.
   hull, rounded to the millimeter. Two rectangles that count as clear share no point. Turning a heading
   into a direction, where the piers are, and that open water isn't refused, are only tested.
 - **Orders.** Given water, a plain order is accepted just when its sender has sealed none in this turn,
-  and a change just when they have. Nobody else is told of a change, and it never plays the turn.
-  An accepted order goes in its sender's seat and no other. The turn is played just when no
+  and a change just when they have. Either goes in its sender's seat and no other. A change is answered
+  to its sender alone, and never plays the turn. The turn is played just when someone's there and no
   captain who's there is awaited. The sealed orders are the ones that move the ship, and the ones that
   everyone's report is made from. The report's wording is only tested.
-- **Secrecy.** Until the turn is played, the others are told the same whichever order you sealed,
-  through any run of commands, leaving and rejoining. That covers refusals too, but not timing. That
-  the server asks a crew nothing else, and that only you hear of your own refused order or see your
-  key, are only tested.
+- **Secrecy.** Until the turn is played, the others are told the same whichever order you sealed, and
+  whether or not you changed it, through any run of commands, leaving and rejoining. That covers
+  refusals too, but not timing. That nothing else in the server gives it away, and that only you hear of
+  your own refused order or see your key, are only tested.
 - **Seats.** Three to five captains can start a game, and no other number. Captains and seats match one to
   one, and each seat keeps its name and key until the game ends. Leaving takes out that captain alone.
-  Rejoining succeeds just with a captain's key, and gives back that captain's seat.
+  Rejoining gets a seat just with a captain's key, and it's that captain's seat.
 - **Kept games.** When the last captain leaves, no turn is played. The ship, scrapes, tide, radio and
   keys are as they were, and no order stays sealed.
 - **Kept endings.** A crew keeps the ending that it last sent, with just that game's keys. Looking it up

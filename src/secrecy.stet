@@ -1,8 +1,8 @@
 // Proves that a crew gives away no order before its turn is played. Nothing calls this code.
 //
-// It compares two worlds. The first function shows that a captain's choice leaves them differing
-// only in what's sealed. The second shows that nobody can then tell them apart, and that they stay
-// that alike, so it covers any run of commands.
+// It compares two worlds. The first two functions show that a captain's choice leaves them
+// differing only in what's sealed. The third shows that nobody can then tell them apart, and that
+// they stay that alike, so it covers any run of commands.
 part of crew
 
 type Reply<T> = told(T) | refused(Refusal)
@@ -29,6 +29,16 @@ pub fn sealing_tells_nothing(
           == other_told.filter(notice => notice.to != client)
         and one.differs_only_in_orders(other))
   )
+}
+
+// The others can't even tell whether a captain has changed their order.
+pub fn changing_tells_nothing(crew: Crew, client: ClientId, order: Order) -> ProofOnly<Bool>
+    fails nothing {
+  claim result
+
+  var changed = copy crew
+  told = changed.change_order(client, order) catch _ { return proof_only(changed == crew) }
+  proof_only(told.all(notice => notice.to == client) and changed.differs_only_in_orders(crew))
 }
 
 // Whatever has been sealed, a command gets the same notices or the same refusal. This has to make
