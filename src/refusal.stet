@@ -1,4 +1,5 @@
 // Why a line from a player was turned down. A refusal changes nothing, and only its sender sees it.
+import ./tug { Spot }
 
 pub type Refusal =
   | unknown_command
@@ -17,6 +18,8 @@ pub type Refusal =
   | no_game
   | under_way
   | radio_held(by: Text)
+  | too_few_tugs(tugs: Int)
+  | no_water_ahead(spot: Spot, turn: Int)
 
 pub fn Refusal.line(self) -> Text {
   reason: Text = match self {
@@ -36,6 +39,9 @@ pub fn Refusal.line(self) -> Text {
     :no_game => "no game is under way. Type start when three to five captains have joined."
     :under_way => "that ship is already under way."
     :radio_held(name) => "only {name} may speak this turn."
+    :too_few_tugs(tugs) => "this ship has only {tugs} tugs."
+    :no_water_ahead(spot, turn) =>
+      "there'd be no water for a tug at {spot.letter()} in turn {turn}."
   }
 
   "No: {reason}\n"

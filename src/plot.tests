@@ -1,0 +1,54 @@
+import ./harbor { Harbor }
+import ./pilot
+
+fn adrift(harbor: Harbor, turns: Int) -> Voyage {
+  var voyage = Voyage(harbor)
+  for _ in 0..turns { voyage.play([]) }
+  voyage
+}
+
+const brake: List<Order> = [:work(:push, :e, 1), :work(:push, :f, 1)]
+
+test "a plot has six turns, and all rest once the plan runs out" {
+  plot = Plot(adrift(:quay, 2), 3, [brake, [:rest]])
+  expect plot.legs.map(leg => leg.voyage.turns_played) == [3, 4, 5, 6, 7, 8]
+  expect plot.legs.map(leg => leg.orders) == [brake, [:rest], [], [], [], []]
+  expect Plot(Voyage(:quay), 3, []).end() == adrift(:quay, 6)
+}
+
+test "a plot stops where the tide would run out" {
+  plot = Plot(adrift(:quay, 57), 3, [])
+  expect plot.legs.size == 3 and plot.end().outcome() == :out_of_tide
+}
+
+test "a plot stops where she'd be berthed" {
+  harbor = each(Harbor.all)
+  turns = pilot.plan(harbor)
+  var voyage = Voyage(harbor)
+  for orders in turns[..turns.size - 2] { voyage.play(orders) }
+  plot = Plot(voyage, 3, turns.last_items(2) + [brake])
+  expect plot.legs.size == 2 and plot.end().outcome() == :berthed
+}
+
+test "turns after she'd be holed need no water, but still need tugs" {
+  ram: List<Order> = [:work(:push, :k, 3), :work(:push, :l, 3), :work(:push, :h, 3)]
+  dry = Order.work(:push, :d, 1)
+  plot = Plot(Voyage(:mole), 3, [ram, ram, [:rest], [dry]])
+  expect plot.legs.size == 3 and plot.end().outcome() == :holed
+  expect not plot.end().allows(dry)
+  expect Plot(Voyage(:mole), 3, [ram, ram, [:rest], ram + [dry]]) fails :too_few_tugs(3)
+}
+
+test "an order needs water where she'd be as its turn begins, and the first without is named" {
+  voyage = adrift(:quay, 19)
+  expect Plot(voyage, 3, [[:rest], [:rest], brake]) succeeds
+  expect Plot(voyage, 3, [[:rest], [:rest], [:rest], brake, brake]) fails :no_water_ahead(:e, 23)
+  expect Plot(adrift(:quay, 23), 3, [brake.reversed()]) fails :no_water_ahead(:f, 24)
+}
+
+test "too many orders, counting rests, are refused before water is looked for" {
+  tugs = each(3, 4, 5)
+  full = List.filled(tugs, Order.rest)
+  expect Plot(Voyage(:quay), tugs, [full]) succeeds
+  expect Plot(adrift(:quay, 22), tugs, [brake, full + [:rest]]) fails :too_few_tugs(tugs)
+}
