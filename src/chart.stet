@@ -1,6 +1,7 @@
 // Draws the harbor and the ship as text, with the figures that are too fine for the picture.
 import ./geometry { Rect, Vector, from_degrees, meter, meters, nearest, to_degrees }
 import ./harbor { Harbor, tug_position }
+import ./ship { Ship }
 import ./tug { Spot }
 import ./voyage { Voyage, turns_of_tide }
 
@@ -12,20 +13,29 @@ const columns = harbor.width / cell_width
 const rows = harbor.height / cell_height
 const bow_length = 12 * meter
 
-pub fn draw(voyage: Voyage) -> Text { picture(voyage.harbor, voyage.ship.hull()) + figures(voyage) }
+const track_marks: Str = "+123456"
 
-fn picture(harbor: Harbor, hull: Rect) -> Text {
+// `track` is where her middle is now, and then after each turn of a plot.
+pub fn draw(voyage: Voyage, track: [Vector] = []) -> Text {
+  picture(voyage.harbor, voyage.ship.hull(), track) + figures(voyage)
+}
+
+fn picture(harbor: Harbor, hull: Rect, track: [Vector] = []) -> Text {
   var grid = List.filled_by(rows, row => {
     List.filled_by(columns, column => symbol_at(harbor, hull, cell_center(row, column)))
   })
 
+  // The letters go on last, so that no mark covers one.
+  for at, point in track { mark(edit grid, point, track_marks[at]) }
   for spot in Spot.all.filter(spot => harbor.has_water(hull, spot)) {
-    center = tug_position(hull, spot).center
-    row = rows - 1 - center.y / (cell_height * meter)
-    grid[row][center.x / (cell_width * meter)] = spot.letter()[0]
+    mark(edit grid, tug_position(hull, spot).center, spot.letter()[0])
   }
 
   grid.map(line => line.utf8_lossy() + "\n").join("")
+}
+
+fn mark(edit grid: List<List<u8>>, point: Vector, symbol: u8) {
+  grid[rows - 1 - point.y / (cell_height * meter)][point.x / (cell_width * meter)] = symbol
 }
 
 fn cell_center(row: Int, column: Int) -> Vector {
@@ -54,16 +64,14 @@ fn figures(voyage: Voyage) -> Text {
   ship = voyage.ship
   hull = ship.hull()
   berth = voyage.harbor.berth()
-  heading = nearest(90.0 - to_degrees(ship.heading)).floor_mod(360).zero_pad(3)
   berth_headings = if berth.half_length > berth.half_width { "090 or 270" } else { "000 or 180" }
   slide = ship.velocity.into_frame(hull.facing)
-  swing = ship.spin * 1000 / from_degrees(1)
   tide = (turns_of_tide - voyage.turns_played).with_noun("turn", "turns")
   dry_spots = Spot.all.filter(spot => not voyage.harbor.has_water(hull, spot))
 
   var text = """
     Slide  {tenths(ship.velocity.length())} m/turn: {relative(slide)}
-    Swing  {tenths(swing)} deg/turn{side(swing) else ""}, heading {heading}
+    Swing  {swing_and_heading(ship, " deg/turn")}
     Berth  {relative(hull.to_local(berth.center), " m")}, lying {berth_headings}
     Damage {voyage.damage()}%, with {tide} of tide left
 
@@ -77,6 +85,17 @@ fn figures(voyage: Voyage) -> Text {
   }
 
   text
+}
+
+// Her motion in brief, rounded as in the figures.
+pub fn motion(ship: Ship) -> Text {
+  "Slide {tenths(ship.velocity.length())}, swing {swing_and_heading(ship)}"
+}
+
+fn swing_and_heading(ship: Ship, units: Str = "") -> Text {
+  swing = ship.spin * 1000 / from_degrees(1)
+  heading = nearest(90.0 - to_degrees(ship.heading)).floor_mod(360).zero_pad(3)
+  "{tenths(swing)}{units}{side(swing) else ""}, heading {heading}"
 }
 
 fn relative(vector: Vector, units: Str = "") -> Text {

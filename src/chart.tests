@@ -59,3 +59,13 @@ test "the chart has a letter for just the spots with water" (harbor: Harbor, pla
 expect tenths(-1999) == "1.9"
 expect relative(Vector { x: -2500, y: 400 }, " m") == "2.5 m astern, 0.4 m to port"
 expect relative(Vector { x: -20, y: -100 }) == "0.0 ahead, 0.1 to starboard"
+
+test "a mark covers water, berth, hull or an earlier mark, but never a letter" {
+  hull = Voyage(:quay).ship.hull()
+  (water, berth) = (meters(6, 12), meters(236, 24))
+  letter = tug_position(hull, :a).center
+  marked = picture(:quay, hull, [water, berth, hull.center, letter, berth])
+  plain = picture(:quay, hull)
+  changed = List.filled_by(plain.size, at => at).filter(at => marked[at] != plain[at])
+  expect changed.map(at => "{Char(plain[at])}{Char(marked[at])}") == ["o2", ".4", " +"]
+}

@@ -1,6 +1,7 @@
 // Puts what happens in a game into words. `names` has the captains in the order of their seats.
 import ./chart
 import ./game { Game }
+import ./plot { Leg, Plot }
 import ./tug { Order }
 import ./voyage { Outcome, Scrape, Voyage }
 
@@ -15,9 +16,38 @@ pub fn turn_opening(game: Game, names: [Text]) -> Text {
 }
 
 pub fn turn_played(voyage: Voyage, orders: [Order], names: [Text]) -> Text {
-  scrapes = voyage.scrapes.filter(scrape => scrape.turn == voyage.turns_played)
-  alarms = scrapes.map(scrape => "Scrape! {describe(scrape)}\n")
+  alarms = voyage.latest_scrapes().map(scrape => "Scrape! {describe(scrape)}\n")
   "Orders: {who_did_what(orders, names)}.\n{alarms.join("")}"
+}
+
+pub fn plotted(plot: Plot) -> Text {
+  turn = plot.start.turns_played + 1
+  end = plot.end()
+  track = [plot.start.ship.position] + plot.legs.map(leg => leg.voyage.ship.position)
+  var text = "=== Plot from turn {turn} ===\n" + plot.legs.map(leg_plotted).join("")
+  if end.outcome() is some(outcome) {
+    text.add("She'd be {fate(outcome)} in turn {end.turns_played}.\n")
+  }
+
+  text + chart.draw(end, track) + "This is only a plot. It's still turn {turn}.\n"
+}
+
+fn leg_plotted(leg: Leg) -> Text {
+  Leg { orders, voyage } = leg
+  work: Text = if orders.is_empty() {
+    "rest"
+  } else {
+    orders.map(order => order.words()).join(", ")
+  }
+
+  warnings = voyage.latest_scrapes().map(scrape => "Would scrape: {describe(scrape)}\n")
+  "Turn {voyage.turns_played}: {work}. {chart.motion(voyage.ship)}.\n{warnings.join("")}"
+}
+
+table fate(outcome: Outcome) -> Str {
+  :berthed     => "berthed"
+  :holed       => "holed"
+  :out_of_tide => "aground"
 }
 
 pub fn ending(voyage: Voyage, outcome: Outcome, names: [Text]) -> Text {

@@ -124,6 +124,11 @@ fn hull_part(point: Vector) -> Text {
   if point.x < -20 * meter { "{side} quarter" } else { "{side} side" }
 }
 
+// The scrapes of the turn that was played last.
+pub fn Voyage.latest_scrapes(self) -> List<Scrape> {
+  @scrapes.filter(scrape => scrape.turn == @turns_played)
+}
+
 pub fn Voyage.damage(self) -> Int { @scrapes.sum(scrape => scrape.damage()) }
 
 pub fn Voyage.is_in_berth(self) -> Bool {
