@@ -46,6 +46,7 @@ jetty and the dotted berth:
 | `change push d 3`, `change rest` | Replace the order that you've sealed in this turn |
 | `say ease off` | Speak, if you have the radio |
 | `chart` | See the chart again |
+| `plot`, `plot push e 3, push f 3 then push d 2` | See the next six turns, if all rest or if they follow your plan. Nobody else is told |
 | `rejoin SHIP KEY` | Take back your tug if you're cut off. You get the key when you join |
 | `help` | See these commands, and how much each spot slides and swings her |
 | `quit` | Leave |
@@ -56,6 +57,10 @@ runs out after 60 turns. Either way, you get an account of each scrape. NOTES.md
 
 A plain order always counts for the turn in which it arrives, even if you haven't yet seen that
 turn's chart. So use `change` for second thoughts: if it comes too late, it's refused.
+
+A plan is one to six turns, with `then` between turns and commas between a turn's orders. A plot gives
+her slide, swing and scrapes turn by turn, and then the chart as it would be. There, `+` marks her
+middle now, and `1` to `6` her middle after each turn. It seals nothing, and ignores what's sealed.
 
 If your whole crew is cut off, you have 10 minutes to `rejoin`, and the unfinished turn starts afresh.
 If you miss the end of a game, `rejoin` within 10 minutes gets you its final chart and account.

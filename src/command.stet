@@ -1,5 +1,6 @@
 // Reads a player's line as a command. Case only matters in what a player says.
 import ./harbor { Harbor }
+import ./plot { Plan, turns_ahead }
 import ./refusal { Refusal }
 import ./tug { Action, Order, Power, Spot }
 
@@ -16,6 +17,7 @@ pub type Command =
   | change(Order)
   | say(Text)
   | chart
+  | plot(Plan)
   | help
   | quit
 
@@ -38,8 +40,9 @@ pub fn parse(line: [u8]) -> Command? fails Refusal {
     ["push", ..] => :order(parse_work(:push, words[1..]))
     ["pull", ..] => :order(parse_work(:pull, words[1..]))
     ["rest"] => :order(:rest)
-    ["change", ..] => :change(parse_change(words[1..]) else fail Refusal.usage("change ORDER"))
+    ["change", ..] => :change(parse_order(words[1..]) else fail Refusal.usage("change ORDER"))
     ["chart"] => :chart
+    ["plot", ..] => :plot(parse_plan("plot", words[1..]))
     ["say"] => fail Refusal.usage("say MESSAGE")
     ["say", ..] => :say(text["say".size..].trim())
     ["help"] => :help
@@ -48,7 +51,23 @@ pub fn parse(line: [u8]) -> Command? fails Refusal {
   }
 }
 
-fn parse_change(words: [Str]) -> Order? {
+fn parse_plan(verb: Str, words: [Str]) -> Plan {
+  if words.is_empty() { return [] }
+  usage = Refusal.usage("{verb} ORDER, ORDER then ORDER, for up to {turns_ahead} turns")
+  var turns = List<List<Order>>()
+  for turn in words.split_where(word => word == "then") {
+    var orders = List<Order>()
+    for order in turn.join(" ").split(',') {
+      orders.push(parse_order(order.words().list()) else fail usage)
+    }
+
+    turns.push(orders)
+  }
+
+  Plan.of(turns) else fail usage
+}
+
+fn parse_order(words: [Str]) -> Order? {
   match words {
     ["push", ..] => parse_work(:push, words[1..]) catch _ { none }
     ["pull", ..] => parse_work(:pull, words[1..]) catch _ { none }

@@ -33,3 +33,38 @@ test "a line can't carry control characters to another player's terminal" {
 test "any bytes give a command or a refusal" (line: List<u8>) {
   _ = parse(line) catch _ { none }
 }
+
+expect parse("plot") == :plot([])
+
+expect parse("Plot push e 3,pull f 3 , rest THEN  PUSH D 2")
+  == :plot([[:work(:push, :e, 3), :work(:pull, :f, 3), :rest], [:work(:push, :d, 2)]])
+
+test "every plan reads back as it's typed" (plan: Plan) {
+  turns = plan.filter(orders => not orders.is_empty())
+  comma = each(",", ", ", " , ")
+  typed = turns.map(orders => orders.map(order => order.words()).join(comma)).join(" then ")
+  expect parse("plot {typed}") is some(:plot(parsed)) and parsed == turns
+}
+
+test "any malformed plan is told how to type one" {
+  plan = each(
+    "then",
+    ",",
+    "rest,",
+    ",rest",
+    "rest,,rest",
+    "rest rest",
+    "then rest",
+    "rest then",
+    "rest then then rest",
+    "rest, then rest",
+    "rest,then,rest",
+    "restthen rest",
+    "push z 9",
+    "push a, 1",
+    "change rest",
+    "rest{" then rest".repeat(6)}",
+  )
+
+  expect parse("plot {plan}") fails :usage("plot ORDER, ORDER then ORDER, for up to 6 turns")
+}

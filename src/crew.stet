@@ -7,6 +7,7 @@ import sha256
 import ./command { Command, Name }
 import ./game { Game, max_captains, only_order_changes, only_presence_changes }
 import ./harbor { Harbor }
+import ./plot { Plan }
 import ./refusal { Refusal }
 import ./report
 import ./tug { Order }
@@ -305,6 +306,13 @@ pub fn Crew.say(self, client: ClientId, message: Str) -> List<Notice> fails Refu
 pub fn Crew.show_chart(self, client: ClientId) -> List<Notice> fails Refusal {
   game = @game else fail Refusal.no_game
   [Notice { to: client, text: report.turn_opening(game, @names()) }]
+}
+
+pub fn Crew.plot(self, client: ClientId, plan: Plan) -> List<Notice> fails Refusal {
+  claim if succeeds { result is [notice] and notice.to == client }
+
+  game = @game else fail Refusal.no_game
+  [Notice { to: client, text: report.plotted(game.plot(plan)) }]
 }
 
 // Plays the turn if nobody is awaited, and ends the game if that decides it.

@@ -1,6 +1,7 @@
 // The rules of a turn: sealed orders, and who has the radio. Captains are known here by their
 // seats. The sealed orders are private to this module, and only `play_turn` gives them out.
 import ./harbor { Harbor }
+import ./plot { Plan, Plot }
 import ./refusal { Refusal }
 import ./tug { Order }
 import ./voyage { Voyage }
@@ -71,6 +72,8 @@ fn positions(flags: [Bool]) -> List<Size> {
 
   found
 }
+
+pub fn Game.plot(self, plan: Plan) -> Plot fails Refusal { Plot(@voyage, @seats.size, plan) }
 
 // Takes a captain's first order of this turn.
 pub fn Game.seal(edit self, seat: Size, order: Order) fails Refusal {

@@ -18,6 +18,7 @@ pub const commands: Str = """
     change ORDER      replace your sealed order, as in: change push d 3
     say MESSAGE       speak; during a game, only the captain with the radio may
     chart             see the chart again
+    plot [PLAN]       see the next six turns, privately; it seals nothing
     help, quit
 
   The spots, where tugs work square to the hull:
@@ -35,6 +36,11 @@ pub const commands: Str = """
 
   On the chart, north is up, # is a pier, and a character is 4 m wide by 8 high.
   A tug needs 16 m of water, and only the spots that have it get their letter.
+
+  A plan is 1 to 6 turns, with then between turns and commas between orders:
+    plot push e 3, push f 3 then push d 2
+  Tugs that it leaves out rest, and all rest once it runs out. Sealed orders play
+  no part. On a plot's chart, + is her middle now, and 1 to 6 after each turn.
 
   To win, end a turn with the whole hull in the dotted berth, and her slide and
   swing both under 1.0. You lose at 100% damage, or after 60 turns.

@@ -42,6 +42,7 @@ test "friends gather on a ship and talk, and another ship hears nothing" with sc
     expect receive("ann") == help.greeting
     expect send("ann", "say hello\n") == "No: join a ship first: join SHIP NAME\n"
     expect send("ann", "change rest\n") == "No: join a ship first: join SHIP NAME\n"
+    expect send("ann", "plot\n") == "No: join a ship first: join SHIP NAME\n"
     gather("hesper", ["ann", "bob"])
     expect send("ann", "join other ann\n") == "No: you've already joined a ship.\n"
     expect send("ann", "say Hello\r\n") == "[radio] ann: Hello\n"
@@ -165,7 +166,7 @@ test "a game needs three captains, and takes nobody new once it has started" wit
   with_server(() => {
     gather("hesper", ["ann", "bob"])
     expect send("ann", "start\n") == "No: it takes at least three captains.\n"
-    expect send("ann", "{each("rest", "change rest", "chart")}\n")
+    expect send("ann", "{each("rest", "change rest", "chart", "plot")}\n")
       .starts_with("No: no game is under way.")
     gather("hesper", ["cy"])
     opening = send("cy", "start dock\n")
@@ -565,5 +566,100 @@ test "three captains can berth her in every harbor, with 20 turns to spare" with
 
     expect told.contains("All fast! She's berthed after {turns.size} turns, with 0% damage.\n")
     expect told.contains("Not a scratch on her.\n")
+  })
+}
+
+// The lines of the first chart in `text`, from its top through the damage.
+fn chart_in(text: Str) -> List<Text> {
+  lines = text.lines().map(line => "{line}")
+  top = lines.find_where(line => line.starts_with("####")) else panic("there's no chart")
+  copy lines[top..top + 26]
+}
+
+test "a bare plot shows its sender alone where she'd drift" with scenarios {
+  with_server(() => {
+    start_game()
+    told = send("bob", "plot\n")
+    expect told.starts_with(
+      "=== Plot from turn 1 ===\nTurn 1: rest. Slide 13.2, swing 0.0, heading 095.\n"
+    )
+    expect told.contains("\nTurn 6: rest. Slide 10.2, swing 0.0, heading 095.\n####")
+    expect told.ends_with(
+      "Damage 0%, with 54 turns of tide left\nThis is only a plot. It's still turn 1.\n"
+    )
+    expect receive("ann") == "" and receive("cy") == ""
+    expect send("ann", "chart\n").ends_with("Waiting for ann, bob, cy.\n")
+
+    rest_for(6, trio)
+    var marked = chart_in(send("cy", "chart\n"))
+    columns = [18, 21, 24, 27, 30, 33, 36]
+    for at, mark in ["+", "1", "2", "3", "4", "5", "6"] {
+      edit row = marked[if at == 0 { 6 } else { 7 }]
+      row = "{row[..columns[at] - 1]}{mark}{row[columns[at]..]}"
+    }
+
+    expect chart_in(told) == marked
+  })
+}
+
+test "a plot follows its plan, and sealed orders play no part" with scenarios {
+  with_server(() => {
+    start_game()
+    bare = send("bob", "plot\n")
+    _ = send("ann", "push a 3\n")
+    _ = send("bob", "pull k 2\n")
+    expect send("bob", "plot\n") == bare
+
+    lines = send("bob", "plot push e 3,push f 3 then PUSH D 2\n").lines().map(line => "{line}")
+    expect lines[1] == "Turn 1: push E 3, push F 3. Slide 10.4, swing 0.0, heading 095."
+    expect lines[2] == "Turn 2: push D 2. Slide 9.9, swing 2.5 to starboard, heading 098."
+    expect lines[6] == "Turn 6: rest. Slide 8.1, swing 1.3 to starboard, heading 106."
+    for told in [send("cy", "rest\n"), receive("ann"), receive("bob")] {
+      expect told.contains("Orders: ann push A 3, bob pull K 2, cy rest.\n")
+    }
+  })
+}
+
+test "a plot that holes her does her no harm" with scenarios {
+  with_server(() => {
+    start_game(:mole)
+    before = send("ann", "chart\n")
+    ram = "push k 3, push l 3, push h 3"
+    told = send("ann", "plot {ram} then {ram} then rest then push d 1\n")
+    expect told.count("\nTurn ") == 3
+    expect told.contains("into the mole at 14.3 m/turn: 187% damage.\nShe'd be holed in turn 3.\n")
+    expect told.contains("No water for a tug at D.\n")
+    expect send("ann", "chart\n") == before
+  })
+}
+
+test "a plan needs water in the turns to come, and a plot stops with the tide" with scenarios {
+  with_server(() => {
+    start_game()
+    rest_for(19, trio)
+    expect send("cy", "plot rest then rest then push e 1\n").starts_with("=== Plot from turn 20")
+    expect send("cy", "plot rest then rest then rest then push e 1, push f 1\n")
+      == "No: there'd be no water for a tug at E in turn 23.\n"
+
+    rest_for(38, trio)
+    told = send("cy", "plot\n")
+    expect told.starts_with("=== Plot from turn 58 ===\n") and told.count("\nTurn ") == 3
+    expect told.contains("\nShe'd be aground in turn 60.\n####")
+  })
+}
+
+test "a plan may use the tug of a captain who's away, but no more than she has" with scenarios {
+  with_server(() => {
+    start_game()
+    close("cy")
+    expect send("ann", "plot rest, rest, push a 1\n").contains("Turn 1: rest, rest, push A 1. ")
+    expect send("ann", "plot rest then rest, rest, rest, push a 1\n")
+      == "No: this ship has only 3 tugs.\n"
+    for plan in ["then", "rest,", "push z 9", "rest{" then rest".repeat(6)}"] {
+      expect send("ann", "plot {plan}\n")
+        == "No: type it as: plot ORDER, ORDER then ORDER, for up to 6 turns\n"
+    }
+
+    expect receive("bob") == "cy has left.\n"
   })
 }

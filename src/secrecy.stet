@@ -65,6 +65,7 @@ pub fn commands_tell_nothing(
     :change(order) =>
       reply(() => one.change_order(client, order)) == reply(() => other.change_order(client, order))
     :chart => reply(() => one.show_chart(client)) == reply(() => other.show_chart(client))
+    :plot(plan) => reply(() => one.plot(client, plan)) == reply(() => other.plot(client, plan))
     :say(text) => reply(() => one.say(client, text)) == reply(() => other.say(client, text))
     :help => true
   }
