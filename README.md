@@ -47,6 +47,7 @@ jetty and the dotted berth:
 | `say ease off` | Speak, if you have the radio |
 | `chart` | See the chart again |
 | `plot`, `plot push e 3, push f 3 then push d 2` | See the next six turns, if all rest or if they follow your plan. Nobody else is told |
+| `show`, `show push d 2` | Send that plot to everyone, if you have the radio |
 | `rejoin SHIP KEY` | Take back your tug if you're cut off. You get the key when you join |
 | `help` | See these commands, and how much each spot slides and swings her |
 | `quit` | Leave |
@@ -66,7 +67,7 @@ If your whole crew is cut off, you have 10 minutes to `rejoin`, and the unfinish
 If you miss the end of a game, `rejoin` within 10 minutes gets you its final chart and account.
 
 Captains are trusted friends. Nothing stops one from signalling by timing or by rejoining, or from
-sending a flood of talk that disconnects a crewmate.
+sending a flood of talk or of shown plots that disconnects a crewmate.
 
 ## What's proved
 

@@ -18,6 +18,7 @@ pub type Command =
   | say(Text)
   | chart
   | plot(Plan)
+  | show(Plan)
   | help
   | quit
 
@@ -43,6 +44,7 @@ pub fn parse(line: [u8]) -> Command? fails Refusal {
     ["change", ..] => :change(parse_order(words[1..]) else fail Refusal.usage("change ORDER"))
     ["chart"] => :chart
     ["plot", ..] => :plot(parse_plan("plot", words[1..]))
+    ["show", ..] => :show(parse_plan("show", words[1..]))
     ["say"] => fail Refusal.usage("say MESSAGE")
     ["say", ..] => :say(text["say".size..].trim())
     ["help"] => :help

@@ -35,6 +35,7 @@ test "any bytes give a command or a refusal" (line: List<u8>) {
 }
 
 expect parse("plot") == :plot([])
+expect parse("show") == :show([])
 
 expect parse("Plot push e 3,pull f 3 , rest THEN  PUSH D 2")
   == :plot([[:work(:push, :e, 3), :work(:pull, :f, 3), :rest], [:work(:push, :d, 2)]])
@@ -44,6 +45,7 @@ test "every plan reads back as it's typed" (plan: Plan) {
   comma = each(",", ", ", " , ")
   typed = turns.map(orders => orders.map(order => order.words()).join(comma)).join(" then ")
   expect parse("plot {typed}") is some(:plot(parsed)) and parsed == turns
+  expect parse("show {typed}") is some(:show(shown)) and shown == turns
 }
 
 test "any malformed plan is told how to type one" {
@@ -66,5 +68,6 @@ test "any malformed plan is told how to type one" {
     "rest{" then rest".repeat(6)}",
   )
 
-  expect parse("plot {plan}") fails :usage("plot ORDER, ORDER then ORDER, for up to 6 turns")
+  verb = each("plot", "show")
+  expect parse("{verb} {plan}") fails :usage("{verb} ORDER, ORDER then ORDER, for up to 6 turns")
 }

@@ -295,12 +295,17 @@ fn announce_ready(sender: Captain, present: [Captain]) -> List<Notice> {
 pub fn Crew.say(self, client: ClientId, message: Str) -> List<Notice> fails Refusal {
   claim if @game is some(game) { succeeds == (@seat_of(client) == game.radio) }
 
+  @tell_all("[radio] {@speaker(client)}: {message}\n")
+}
+
+// Returns the captain's name, if they may speak.
+fn Crew.speaker(self, client: ClientId) -> Name fails Refusal {
   seat = @seat_of(client)
   if @game is some(game) and seat != game.radio {
     fail Refusal.radio_held(@captains[game.radio].name)
   }
 
-  @tell_all("[radio] {@captains[seat].name}: {message}\n")
+  @captains[seat].name
 }
 
 pub fn Crew.show_chart(self, client: ClientId) -> List<Notice> fails Refusal {
@@ -313,6 +318,14 @@ pub fn Crew.plot(self, client: ClientId, plan: Plan) -> List<Notice> fails Refus
 
   game = @game else fail Refusal.no_game
   [Notice { to: client, text: report.plotted(game.plot(plan)) }]
+}
+
+pub fn Crew.show_plot(self, client: ClientId, plan: Plan) -> List<Notice> fails Refusal {
+  claim if succeeds { @game is some(game) and @seat_of(client) == game.radio }
+
+  game = @game else fail Refusal.no_game
+  name = @speaker(client)
+  @tell_all("[radio] {name} shows a plot.\n" + report.plotted(game.plot(plan)))
 }
 
 // Plays the turn if nobody is awaited, and ends the game if that decides it.

@@ -19,6 +19,7 @@ pub const commands: Str = """
     say MESSAGE       speak; during a game, only the captain with the radio may
     chart             see the chart again
     plot [PLAN]       see the next six turns, privately; it seals nothing
+    show [PLAN]       send that plot to everyone, if you have the radio
     help, quit
 
   The spots, where tugs work square to the hull:

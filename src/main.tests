@@ -42,7 +42,7 @@ test "friends gather on a ship and talk, and another ship hears nothing" with sc
     expect receive("ann") == help.greeting
     expect send("ann", "say hello\n") == "No: join a ship first: join SHIP NAME\n"
     expect send("ann", "change rest\n") == "No: join a ship first: join SHIP NAME\n"
-    expect send("ann", "plot\n") == "No: join a ship first: join SHIP NAME\n"
+    expect send("ann", "{each("plot", "show")}\n") == "No: join a ship first: join SHIP NAME\n"
     gather("hesper", ["ann", "bob"])
     expect send("ann", "join other ann\n") == "No: you've already joined a ship.\n"
     expect send("ann", "say Hello\r\n") == "[radio] ann: Hello\n"
@@ -166,7 +166,7 @@ test "a game needs three captains, and takes nobody new once it has started" wit
   with_server(() => {
     gather("hesper", ["ann", "bob"])
     expect send("ann", "start\n") == "No: it takes at least three captains.\n"
-    expect send("ann", "{each("rest", "change rest", "chart", "plot")}\n")
+    expect send("ann", "{each("rest", "change rest", "chart", "plot", "show")}\n")
       .starts_with("No: no game is under way.")
     gather("hesper", ["cy"])
     opening = send("cy", "start dock\n")
@@ -661,5 +661,52 @@ test "a plan may use the tug of a captain who's away, but no more than she has" 
     }
 
     expect receive("bob") == "cy has left.\n"
+  })
+}
+
+test "only the radio's holder can show a plot, and it seals nothing" with scenarios {
+  with_server(() => {
+    start_game()
+    expect send("bob", "show\n") == "No: only ann may speak this turn.\n"
+    expect receive("ann") == "" and receive("cy") == ""
+
+    plan = "push e 3, push f 3 then push d 2\n"
+    shown = "[radio] ann shows a plot.\n{send("bob", "plot {plan}")}"
+    expect send("ann", "show {plan}") == shown
+    expect receive("bob") == shown and receive("cy") == shown
+    expect send("cy", "chart\n").ends_with("ann has the radio. Waiting for ann, bob, cy.\n")
+  })
+}
+
+test "a show is refused for its form, then the radio, then tugs, then water" with scenarios {
+  with_server(() => {
+    start_game()
+    rest_for(24, trio)
+    for name in trio { _ = receive(name) }
+    crowded = "show push e 1 then rest, rest, rest, rest\n"
+    expect send("bob", "show then\n")
+      == "No: type it as: show ORDER, ORDER then ORDER, for up to 6 turns\n"
+    expect send("bob", crowded) == "No: only ann may speak this turn.\n"
+    expect send("ann", crowded) == "No: this ship has only 3 tugs.\n"
+    expect send("ann", "show push e 1\n") == "No: there'd be no water for a tug at E in turn 25.\n"
+    expect receive("bob") == "" and receive("cy") == ""
+  })
+}
+
+test "shows that race the last order only get through in their sender's turn" with scenarios {
+  with_server(() => {
+    start_game()
+    rest_for(1, ["ann", "bob"])
+    lines = ["show\n", "show\n", "rest\n"]
+    replies = simulate(only: [], () => tasks.map_index(3, seat => send(trio[seat], lines[seat])))
+    told = List.filled_by(3, seat => replies[seat] + receive(trio[seat]))
+    for seat, other in ["bob", "ann"] {
+      is_refused = told[seat].contains("No: only {other} may speak this turn.\n")
+      heading = "[radio] {trio[seat]} shows a plot.\n"
+      for text in told {
+        expect text.contains(heading) == not is_refused
+        expect text.contains("{heading}=== Plot from turn {seat + 1} ===\n") == not is_refused
+      }
+    }
   })
 }

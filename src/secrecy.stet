@@ -66,6 +66,8 @@ pub fn commands_tell_nothing(
       reply(() => one.change_order(client, order)) == reply(() => other.change_order(client, order))
     :chart => reply(() => one.show_chart(client)) == reply(() => other.show_chart(client))
     :plot(plan) => reply(() => one.plot(client, plan)) == reply(() => other.plot(client, plan))
+    :show(plan) =>
+      reply(() => one.show_plot(client, plan)) == reply(() => other.show_plot(client, plan))
     :say(text) => reply(() => one.say(client, text)) == reply(() => other.say(client, text))
     :help => true
   }

@@ -67,6 +67,7 @@ pub fn State.run(edit self, edit tx: Tx, id: ClientId, command: Command) fails R
     :change(order) => @crews.at_to_edit(@ship_of(id)).change_order(id, order)
     :chart => @crews.at(@ship_of(id)).show_chart(id)
     :plot(plan) => @crews.at(@ship_of(id)).plot(id, plan)
+    :show(plan) => @crews.at(@ship_of(id)).show_plot(id, plan)
     :say(message) => @crews.at(@ship_of(id)).say(id, message)
     :help => [Notice { to: id, text: help.commands }]
     :quit => return @dismiss(edit tx, id, "Fair winds.\n")
