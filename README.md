@@ -62,6 +62,9 @@ turn's chart. So use `change` for second thoughts: if it comes too late, it's re
 A plan is one to six turns, with `then` between turns and commas between a turn's orders. A plot gives
 her slide, swing and scrapes turn by turn, and then the chart as it would be. There, `+` marks her
 middle now, and `1` to `6` her middle after each turn. It seals nothing, and ignores what's sealed.
+If she'd scrape anything in the next six turns with all resting, each turn's chart warns you:
+
+    Lookout: if all rest, she hits the mole in turn 4.
 
 If your whole crew is cut off, you have 10 minutes to `rejoin`, and the unfinished turn starts afresh.
 If you miss the end of a game, `rejoin` within 10 minutes gets you its final chart and account.

@@ -43,6 +43,8 @@ pub const commands: Str = """
   Tugs that it leaves out rest, and all rest once it runs out. Sealed orders play
   no part. On a plot's chart, + is her middle now, and 1 to 6 after each turn.
 
+  If she'd scrape within six turns with all resting, the chart's lookout says so.
+
   To win, end a turn with the whole hull in the dotted berth, and her slide and
   swing both under 1.0. You lose at 100% damage, or after 60 turns.
 

@@ -710,3 +710,45 @@ test "shows that race the last order only get through in their sender's turn" wi
     }
   })
 }
+
+// Plays a turn that sets her on course for the mole, and returns what cy is told.
+fn push_toward_the_mole() -> Text {
+  _ = send("ann", "push g 3\n")
+  _ = send("bob", "push j 3\n")
+  send("cy", "push h 3\n")
+}
+
+test "a plot and the lookout foretell the very scrape that she gets" with scenarios {
+  with_server(() => {
+    start_game(:mole)
+    expect not send("cy", "chart\n").contains("Lookout")
+    scrape = "Her port bow smashed into the mole at 9.4 m/turn: 80% damage.\n"
+    turn = "Turn 4: rest. Slide 1.4, swing 6.7 to starboard, heading 120.\n"
+    expect send("cy", "plot push g 3, push j 3, push h 3\n")
+      .contains("{turn}Would scrape: {scrape}")
+    expect push_toward_the_mole()
+      .contains("\nLookout: if all rest, she hits the mole in turn 4.\nbob has the radio.")
+    expect not send("cy", "plot\n").contains("Lookout")
+
+    rest_for(2, trio)
+    _ = receive("ann")
+    rest_for(1, trio)
+    expect receive("ann").contains("Scrape! {scrape}\n=== Turn 5 ===\n")
+  })
+}
+
+test "the lookout is on a turn's chart however it's got, and isn't in the ending" with scenarios {
+  with_server(() => {
+    rejoins = start_game_with_keys()
+    rest_for(18, trio)
+    expect not send("ann", "chart\n").contains("Lookout")
+    rest_for(1, trio)
+    warning = "\nLookout: if all rest, she hits the east wall in turn 25.\nbob has the radio."
+    for told in [receive("ann"), send("cy", "chart\n"), send("cy-2", rejoins[2])] {
+      expect told.contains("=== Turn 20 ===") and told.contains(warning)
+    }
+
+    close("cy-2")
+    expect not wreck().contains("Lookout")
+  })
+}

@@ -35,3 +35,9 @@ pub fn Plot.new(start: Voyage, tugs: Size, plan: Plan) -> Plot fails Refusal {
 
 // How things would stand after the last plotted turn.
 pub fn Plot.end(self) -> read Voyage { @legs[@legs.size - 1].voyage }
+
+// The first scrape in a plot in which all rest.
+pub fn lookout(voyage: Voyage) -> Scrape? {
+  drift = Plot(voyage, 0, []) catch _ { panic("resting takes no tugs and no water") }
+  drift.end().scrapes.get(voyage.scrapes.size)
+}

@@ -1,5 +1,6 @@
 import ./harbor { Harbor }
 import ./pilot
+import ./tug { Spot }
 
 fn adrift(harbor: Harbor, turns: Int) -> Voyage {
   var voyage = Voyage(harbor)
@@ -51,4 +52,31 @@ test "too many orders, counting rests, are refused before water is looked for" {
   full = List.filled(tugs, Order.rest)
   expect Plot(Voyage(:quay), tugs, [full]) succeeds
   expect Plot(adrift(:quay, 22), tugs, [brake, full + [:rest]]) fails :too_few_tugs(tugs)
+}
+
+test "the lookout sees six turns ahead, and doesn't look back" {
+  expect lookout(adrift(:quay, 18)) is none
+  for turns in 19..=24 { expect lookout(adrift(:quay, turns))?.turn == 25 }
+  expect lookout(adrift(:quay, 25)) is none
+}
+
+// Gives her one shove, and lets her drift until the end, and beyond it.
+test "the lookout names the next scrape, even a brush, unless the game would be over" {
+  shoves = Spot.all.flat_map(spot => [Order.work(:push, spot, 1), :work(:push, spot, 3)])
+  var brushes = 0, too_late = 0
+  for harbor in Harbor.all {
+    for shove in shoves {
+      var voyages: List<Voyage> = [Voyage(harbor), Voyage(harbor).after([shove])]
+      for at in 1..66 { voyages.push(voyages[at].after([])) }
+      last = voyages.find_where(voyage => voyage.outcome() is not none) else panic("no end")
+      for turn in 1..last {
+        next = voyages[turn + 6].scrapes.first_where(scrape => scrape.turn > turn)
+        is_too_late = next is some(scrape) and scrape.turn > last
+        expect lookout(voyages[turn]) == if is_too_late { none } else { next }
+        if is_too_late { too_late += 1 } else if next?.damage() == 0 { brushes += 1 }
+      }
+    }
+  }
+
+  expect brushes > 0 and too_late > 0
 }

@@ -12,7 +12,12 @@ pub fn turn_opening(game: Game, names: [Text]) -> Text {
   awaited = game.awaited_seats().map(seat => names[seat])
   title = "\n=== Turn {game.voyage.turns_played + 1} ===\n"
   prompt = "{names[game.radio]} has the radio. Waiting for {awaited.join(", ")}.\n"
-  title + chart.draw(game.voyage) + prompt
+  title + chart.draw(game.voyage) + lookout_line(game) + prompt
+}
+
+fn lookout_line(game: Game) -> Text {
+  scrape = plot.lookout(game.voyage) else return ""
+  "Lookout: if all rest, she hits the {scrape.pier} in turn {scrape.turn}.\n"
 }
 
 pub fn turn_played(voyage: Voyage, orders: [Order], names: [Text]) -> Text {

@@ -443,7 +443,21 @@ fn Model.view(self, player: Player) -> Text {
   if not @is_here[player] { return Refusal.not_aboard.line() }
   voyage = @voyage else return Refusal.no_game.line()
   awaited = @awaited().map(each => "p{each}").join(", ")
-  "{chart.draw(voyage)}p{@rota[0]} has the radio. Waiting for {awaited}.\n"
+  "{chart.draw(voyage)}{@lookout()}p{@rota[0]} has the radio. Waiting for {awaited}.\n"
+}
+
+fn Model.lookout(self) -> Text {
+  var voyage = @voyage else panic("there's no game")
+  for _ in 0..6 {
+    voyage.play([])
+    if voyage.scrapes.first_where(scrape => scrape.turn == voyage.turns_played) is some(scrape) {
+      return "Lookout: if all rest, she hits the {scrape.pier} in turn {voyage.turns_played}.\n"
+    }
+
+    if voyage.outcome() is not none { break }
+  }
+
+  ""
 }
 
 // The whole reply to a player's `rejoin` from a new connection.
