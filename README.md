@@ -66,6 +66,8 @@ If she'd scrape anything in the next six turns with all resting, each turn's cha
 
     Lookout: if all rest, she hits the mole in turn 4.
 
+For a game with no plots and no lookout, begin it with `start blind`, or `start mole blind` and so on.
+
 If your whole crew is cut off, you have 10 minutes to `rejoin`, and the unfinished turn starts afresh.
 If you miss the end of a game, `rejoin` within 10 minutes gets you its final chart and account.
 

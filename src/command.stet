@@ -12,7 +12,7 @@ fn is_name_byte(byte: u8) -> Bool { byte is 'a'..='z' | '0'..='9' | '-' }
 pub type Command =
   | join(ship: Name, name: Name)
   | rejoin(ship: Name, key: Text)
-  | start(Harbor)
+  | start(harbor: Harbor, is_blind: Bool)
   | order(Order)
   | change(Order)
   | say(Text)
@@ -35,8 +35,10 @@ pub fn parse(line: [u8]) -> Command? fails Refusal {
     ["join", ..] => fail Refusal.usage("join SHIP NAME")
     ["rejoin", ship, key] => :rejoin(parse_name(ship), key)
     ["rejoin", ..] => fail Refusal.usage("rejoin SHIP KEY")
-    ["start"] => :start(:quay)
-    ["start", name] if Harbor.from_name(name) is some(harbor) => :start(harbor)
+    ["start"] => :start(:quay, false)
+    ["start", "blind"] => :start(:quay, true)
+    ["start", name] if Harbor.from_name(name) is some(harbor) => :start(harbor, false)
+    ["start", name, "blind"] if Harbor.from_name(name) is some(harbor) => :start(harbor, true)
     ["start", ..] => fail Refusal.usage("start quay, start mole or start dock")
     ["push", ..] => :order(parse_work(:push, words[1..]))
     ["pull", ..] => :order(parse_work(:pull, words[1..]))

@@ -4,9 +4,11 @@ expect parse(" ") is none
 expect parse("dance") fails :unknown_command
 expect parse("join hesper") fails :usage("join SHIP NAME")
 expect parse("say") fails :usage("say MESSAGE")
-expect parse("start") == :start(:quay)
-expect parse("start Dock") == :start(:dock)
-expect parse("start sea") fails :usage(_)
+expect parse("start") == :start(:quay, false)
+expect parse("start Dock") == :start(:dock, false)
+expect parse("start blind") == :start(:quay, true)
+expect parse("start mole Blind") == :start(:mole, true)
+expect parse("start {each("sea", "sea blind", "blind mole", "blind blind")}") fails :usage(_)
 expect parse("Pull L 3") == :order(:work(:pull, :l, 3))
 expect parse("push {each("", "a", "m 1", "a 0", "a 4", "a -1", "a 1 1")}") fails :usage(_)
 

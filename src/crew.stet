@@ -201,16 +201,17 @@ pub fn Crew.leave(edit self, client: ClientId, now: MonotonicTime) -> List<Notic
   notices + @advance(now)
 }
 
-pub fn Crew.start(edit self, harbor: Harbor) -> List<Notice> fails Refusal {
+pub fn Crew.start(edit self, harbor: Harbor, is_blind: Bool) -> List<Notice> fails Refusal {
   claim succeeds == (old @game is none and 3 <= old @captains.size <= 5)
   claim if succeeds { @game is not none } else { self == old self }
   claim @has_same_company(old self)
 
   if @game is not none { fail Refusal.under_way }
-  game = Game(harbor, @captains.size)
+  game = Game(harbor, @captains.size, is_blind)
   opening = report.turn_opening(game, @names())
   @game = game
-  @tell_all("The {@ship} is coming in. Your task: {harbor.task}.\n{opening}")
+  caution = if is_blind { "This game is blind: no plots and no lookout.\n" } else { "" }
+  @tell_all("The {@ship} is coming in. Your task: {harbor.task}.\n{caution}{opening}")
 }
 
 pub fn Crew.give_order(
@@ -316,16 +317,21 @@ pub fn Crew.show_chart(self, client: ClientId) -> List<Notice> fails Refusal {
 pub fn Crew.plot(self, client: ClientId, plan: Plan) -> List<Notice> fails Refusal {
   claim if succeeds { result is [notice] and notice.to == client }
 
-  game = @game else fail Refusal.no_game
-  [Notice { to: client, text: report.plotted(game.plot(plan)) }]
+  [Notice { to: client, text: report.plotted(@game_to_plot().plot(plan)) }]
 }
 
 pub fn Crew.show_plot(self, client: ClientId, plan: Plan) -> List<Notice> fails Refusal {
   claim if succeeds { @game is some(game) and @seat_of(client) == game.radio }
 
-  game = @game else fail Refusal.no_game
+  game = @game_to_plot()
   name = @speaker(client)
   @tell_all("[radio] {name} shows a plot.\n" + report.plotted(game.plot(plan)))
+}
+
+fn Crew.game_to_plot(self) -> read Game fails Refusal {
+  game = @game else fail Refusal.no_game
+  if game.is_blind { fail Refusal.blind_game }
+  game
 }
 
 // Plays the turn if nobody is awaited, and ends the game if that decides it.

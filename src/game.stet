@@ -13,7 +13,12 @@ type Seat { sealed: Order? = none, is_away: Bool = false }
 
 fn Seat.is_awaited(self) -> Bool { @sealed is none and not @is_away }
 
-pub type Game { pub readonly voyage: Voyage, seats: List<Seat>, pub readonly radio: Size = 0 }
+pub type Game {
+  pub readonly voyage: Voyage,
+  seats: List<Seat>,
+  pub readonly radio: Size = 0,
+  pub readonly is_blind: Bool,  // There are no plots and no lookout.
+}
   claim 3 <= @seats.size <= 5 and @radio < @seats.size
   claim every seat in @seats { @voyage.allows(seat.sealed else :rest) }
   // A turn has one speaker: nothing but playing it moves the radio.
@@ -23,7 +28,7 @@ pub type Game { pub readonly voyage: Voyage, seats: List<Seat>, pub readonly rad
   // Whoever else comes and goes, the radio can't miss a captain who stays.
   claim every method { radio_misses_nobody(old self, self) }
 
-pub fn Game.new(harbor: Harbor, captains: Size) -> Game fails Refusal {
+pub fn Game.new(harbor: Harbor, captains: Size, is_blind: Bool = false) -> Game fails Refusal {
   claim succeeds == (3 <= captains <= 5)
   claim if succeeds {
     result.seats.size == captains
@@ -32,7 +37,7 @@ pub fn Game.new(harbor: Harbor, captains: Size) -> Game fails Refusal {
 
   if captains < min_captains { fail Refusal.too_few_captains }
   if captains > max_captains { fail Refusal.crew_full }
-  Game { voyage: Voyage(harbor), seats: List.filled(captains, Seat {}) }
+  Game { voyage: Voyage(harbor), seats: List.filled(captains, Seat {}), is_blind }
 }
 
 pub spec fn Game.seat_count(self) -> Int { @seats.size }
@@ -44,6 +49,7 @@ pub spec fn Game.sealed_orders(self) -> [Order?] { @seats.map(seat => seat.seale
 pub spec fn Game.differs_only_in_orders(self, other: Game) -> Bool {
   @voyage == other.voyage
     and @radio == other.radio
+    and @is_blind == other.is_blind
     and @seats.size == other.seats.size
     and every at, seat in @seats {
       seat.is_away == other.seats[at].is_away

@@ -12,6 +12,8 @@ pub const commands: Str = """
     join SHIP NAME    join your friends, who all name the same ship
     rejoin SHIP KEY   take back your tug after your connection has dropped
     start [HARBOR]    begin, with 3 to 5 captains: quay (easiest), mole or dock
+    start [HARBOR] blind
+                      begin a game with no plots and no lookout
     push SPOT POWER   your secret order: a spot from A to L, a power from 1 to 3
     pull SPOT POWER   the same, the other way
     rest              do nothing this turn

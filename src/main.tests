@@ -752,3 +752,32 @@ test "the lookout is on a turn's chart however it's got, and isn't in the ending
     expect not wreck().contains("Lookout")
   })
 }
+
+test "a blind game has no plots and no lookout, even once it's deserted" with scenarios {
+  with_server(() => {
+    rejoins = trio.map(name => join_with_key(name))
+    opening = "north quay.\nThis game is blind: no plots and no lookout.\n\n=== Turn 1 ===\n"
+    for told in [send("ann", "start mole blind\n"), receive("bob"), receive("cy")] {
+      expect told.contains(opening)
+    }
+
+    told = push_toward_the_mole()
+    expect told.contains("=== Turn 2 ===") and not told.contains("Lookout")
+    for name in trio { close(name) }
+    back = send("ann", rejoins[0])
+    expect back.ends_with("bob has the radio. Waiting for ann.\n") and not back.contains("Lookout")
+    for line in ["plot\n", "show\n", "plot rest, rest, rest, rest\n"] {
+      expect send("ann", line) == "No: this game is blind.\n"
+    }
+
+    expect send("ann", "plot then\n").starts_with("No: type it as: plot ORDER")
+    for seat in 1..3 { _ = send(trio[seat], rejoins[seat]) }
+    _ = receive("bob")
+    expect send("bob", "show\n") == "No: this game is blind.\n"
+
+    while not receive("ann").contains("=== The end ===") { rest_for(1, trio) }
+    expect send("ann", "plot\n").starts_with("No: no game is under way.")
+    expect not send("ann", "start\n").contains("blind")
+    expect send("ann", "plot\n").starts_with("=== Plot from turn 1 ===\n")
+  })
+}

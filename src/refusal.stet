@@ -18,6 +18,7 @@ pub type Refusal =
   | no_game
   | under_way
   | radio_held(by: Text)
+  | blind_game
   | too_few_tugs(tugs: Int)
   | no_water_ahead(spot: Spot, turn: Int)
 
@@ -39,6 +40,7 @@ pub fn Refusal.line(self) -> Text {
     :no_game => "no game is under way. Type start when three to five captains have joined."
     :under_way => "that ship is already under way."
     :radio_held(name) => "only {name} may speak this turn."
+    :blind_game => "this game is blind."
     :too_few_tugs(tugs) => "this ship has only {tugs} tugs."
     :no_water_ahead(spot, turn) =>
       "there'd be no water for a tug at {spot.letter()} in turn {turn}."

@@ -16,6 +16,7 @@ pub fn turn_opening(game: Game, names: [Text]) -> Text {
 }
 
 fn lookout_line(game: Game) -> Text {
+  if game.is_blind { return "" }
   scrape = plot.lookout(game.voyage) else return ""
   "Lookout: if all rest, she hits the {scrape.pier} in turn {scrape.turn}.\n"
 }

@@ -61,7 +61,8 @@ pub fn commands_tell_nothing(
         == reply(() => other.show_ending(client, key, now))
     :rejoin(_, key) => return rejoining_tells_nothing(edit one, edit other, client, key, now)
     :join(_, name) => reply(() => one.join(client, name)) == reply(() => other.join(client, name))
-    :start(harbor) => reply(() => one.start(harbor)) == reply(() => other.start(harbor))
+    :start(harbor, is_blind) =>
+      reply(() => one.start(harbor, is_blind)) == reply(() => other.start(harbor, is_blind))
     :change(order) =>
       reply(() => one.change_order(client, order)) == reply(() => other.change_order(client, order))
     :chart => reply(() => one.show_chart(client)) == reply(() => other.show_chart(client))

@@ -62,7 +62,7 @@ pub fn State.run(edit self, edit tx: Tx, id: ClientId, command: Command) fails R
   notices: List<Notice> = match command {
     :join(ship, name) => @join(id, ship, name, now)
     :rejoin(ship, key) => @rejoin(edit tx, id, ship, key, now)
-    :start(harbor) => @crews.at_to_edit(@ship_of(id)).start(harbor)
+    :start(harbor, is_blind) => @crews.at_to_edit(@ship_of(id)).start(harbor, is_blind)
     :order(order) => @crews.at_to_edit(@ship_of(id)).give_order(id, order, now)
     :change(order) => @crews.at_to_edit(@ship_of(id)).change_order(id, order)
     :chart => @crews.at(@ship_of(id)).show_chart(id)

@@ -18,6 +18,7 @@ type Step =
   | all_drop
   | wait(Minutes)
   | start(Player, Harbor)
+  | start_blind(Player, Harbor)
   | order(Player, Order)
   | change(Player, Order)
   | all_order(Order)
@@ -86,7 +87,8 @@ fn Party.act(edit self, step: Step) {
     :drop(player) => @drop(player)
     :all_drop => for player in 0..5 { @drop(player) }
     :wait(minutes) => @minutes += minutes
-    :start(player, harbor) => @run(player, :start(harbor))
+    :start(player, harbor) => @run(player, :start(harbor, false))
+    :start_blind(player, harbor) => @run(player, :start(harbor, true))
     :order(player, order) => @run(player, :order(order))
     :change(player, order) => @run(player, :change(order))
     :all_order(order) => {
@@ -311,7 +313,7 @@ test "nobody hears from a connection that has been sent away, and it changes not
 fn Party.desert_ships(edit self, prefix: Str, count: Int) {
   for number in 0..count {
     for player in 2..5 { @run(player, :join("{prefix}-{number}", "p{player}")) }
-    @run(2, :start(:quay))
+    @run(2, :start(:quay, false))
     for player in 2..5 { @drop(player) }
   }
 }
@@ -360,6 +362,7 @@ type Model {
   crew: List<Player> = [],  // in order of joining
   is_here: [Bool; 5] = [false; 5],
   voyage: Voyage? = none,
+  is_blind: Bool = false,
   minutes_deserted: Int = 0,
   ending: Text = "",
   minutes_since_end: Int = 0,
@@ -383,8 +386,11 @@ fn Model.act(edit self, step: Step) {
       @minutes_deserted += minutes
       @minutes_since_end += minutes
     }
-    :start(player, harbor) => if @is_here[player] and @voyage is none and @crew.size >= 3 {
+    :start(player, harbor) | :start_blind(player, harbor) => if @is_here[player]
+        and @voyage is none
+        and @crew.size >= 3 {
       @voyage = Voyage(harbor)
+      @is_blind = step is :start_blind(_, _)
       @rota = @crew
     }
     :order(player, order) | :change(player, order) => if @is_here[player]
@@ -447,6 +453,7 @@ fn Model.view(self, player: Player) -> Text {
 }
 
 fn Model.lookout(self) -> Text {
+  if @is_blind { return "" }
   var voyage = @voyage else panic("there's no game")
   for _ in 0..6 {
     voyage.play([])
@@ -532,6 +539,17 @@ test "they agree on who gets an ending, whoever missed it and whatever follows" 
   drops = absent.first_items(2).map(player => Step.drop(player))
   steps = drops + wreck + between.first_items(8) + wreck + after.first_items(8)
   _ = expect_model_agrees(:quay, size, steps + [:wait(5), :all_drop, :wait(4), :wait(1)])
+}
+
+test "they agree in a blind game, through a blip and into the next game" (
+  size: CrewSize,
+  between: List<Step>,
+) {
+  ahead = List.filled(2, Step.all_order(:work(:push, :k, 3)))
+  wreck = List.filled(14, Step.all_order(:work(:push, :k, 3)))
+  blip: List<Step> = [:all_drop, :wait(9), :rejoin(1), :rejoin(0), :rejoin(2)]
+  blind = wreck + [:start_blind(0, :mole)] + ahead + blip + between.first_items(8)
+  _ = expect_model_agrees(:quay, size, blind + wreck + [:start(0, :mole)] + ahead)
 }
 
 // Generated games seldom last until their end.
