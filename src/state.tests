@@ -1,6 +1,8 @@
 import clock { FakeClock, FakeRandom }
 import ./chart
 import ./harbor { Harbor }
+import ./pilot
+import ./plot { Plan }
 import ./report
 import ./tug { Order, Spot }
 import ./voyage { Voyage }
@@ -24,6 +26,8 @@ type Step =
   | all_order(Order)
   | say(Player)
   | chart(Player)
+  | plot(Player, Plan)
+  | show(Player)
 
 // Five players of one ship, with all that each has been told.
 type Party {
@@ -96,6 +100,8 @@ fn Party.act(edit self, step: Step) {
     }
     :say(player) => @run(player, :say("over"))
     :chart(player) => @run(player, :chart)
+    :plot(player, plan) => @run(player, :plot(plan))
+    :show(player) => @run(player, :show([]))
   }
 
   @read_outboxes()
@@ -161,6 +167,7 @@ test "an order is secret from every seat, where some spots have no water" {
   me = each(0..4)
   spy = (me + 1) % 4
   var steps: List<Step> = [:join(4), :rejoin(4), :start(spy, :quay), :say(spy), :chart(spy)]
+  steps += [:plot(spy, []), :plot(me, [[:work(:pull, :d, 1)]]), :show(1)]
   steps += [:change(spy, :rest), :order(spy, :work(:pull, :d, 1))]  // Both are refused.
   steps += Spot.all.map(spot => Step.order(spy, :work(:pull, spot, 1)))
   steps += Spot.all.map(spot => Step.change(spy, :work(:pull, spot, 1)))
@@ -265,7 +272,9 @@ test "whoever comes and goes, no turn has two speakers" (size: CrewSize, steps: 
     if heard.contains("=== The end ===") or heard.contains("joins the") { return }
     if heard.contains("Orders:") { speakers = Set() }
     for player in 0..5 {
-      if party.hear(:say(player)).any(text => text.contains("[radio]")) { speakers.add(player) }
+      for speech in [Step.say(player), :show(player)] {
+        if party.hear(speech).any(text => text.contains("[radio]")) { speakers.add(player) }
+      }
     }
 
     expect speakers.size <= 1
@@ -403,7 +412,13 @@ fn Model.act(edit self, step: Step) {
     :say(player) => if @is_here[player] and (@voyage is none or @rota[0] == player) {
       @news.push("[radio] p{player}: over")
     }
-    :chart(_) => {}
+    :show(player) => if @is_here[player]
+        and @voyage is not none
+        and not @is_blind
+        and @rota[0] == player {
+      @news.push("[radio] p{player} shows a plot.")
+    }
+    :chart(_) | :plot(_, _) => {}
   }
 
   if @is_here.has(true) {
@@ -573,4 +588,141 @@ test "they agree through a wreck that a leaver brings on, and into the next game
   told = expect_model_agrees(:quay, 4, steps)
   (_, afterward) = told.cut_text("She's holed")
   expect (afterward else "").contains("=== Turn 7 ===")
+}
+
+test "a plot changes nothing, and reaches the others only if the radio's holder shows it" (
+  size: CrewSize,
+  steps: List<Step>,
+  plan: Plan,
+) {
+  var party = Party(size: size)
+  for step in steps.first_items(10) { party.act(step) }
+  charts = List.filled_by(5, player => party.answers(player, :chart)[player])
+  for me in 0..5 {
+    plotted = party.answers(me, :plot(plan))
+    shown = party.answers(me, :show(plan))
+    is_shown = plotted[me].starts_with("=== Plot") and charts[me].contains("p{me} has the radio.")
+    for player in 0..5 {
+      expect player == me or plotted[player] == ""
+      if is_shown and charts[player].contains("=== Turn") {
+        expect shown[player] == "[radio] p{me} shows a plot.\n{plotted[me]}"
+      } else {
+        expect if player == me { shown[me].starts_with("No: ") } else { shown[player] == "" }
+      }
+    }
+
+    var after = copy party
+    after.run(me, :plot(plan))
+    after.run(me, :show(plan))
+    expect after.state.crews.get("hesper") == party.state.crews.get("hesper")
+  }
+}
+
+// An order in a plan, and the captain who goes on to give it.
+type Job { player: Player, order: Order }
+
+// Keeps each captain's first job, so that a turn has no more orders than tugs.
+fn one_each(jobs: [Job], size: CrewSize) -> List<Job> {
+  var kept = List<Job>()
+  for job in jobs {
+    player = job.player % size
+    if kept.all(other => other.player != player) { kept.push(Job { ..job, player }) }
+  }
+
+  kept
+}
+
+fn between(text: Str, start: Str, end: Str) -> Text {
+  (text.cut_text(start).1 else panic("{start} is missing")).cut_text(end).0
+}
+
+// Has the crew play a plan, and writes what its plot should have been from what they're told. That
+// leaves out the marks on its chart.
+fn Party.play_out(edit self, first_turn: Int, turns: [List<Job>]) -> Text {
+  var expected = "=== Plot from turn {first_turn} ===\n", told = ""
+  for turn in first_turn..first_turn + 6 {
+    jobs = turns.get(turn - first_turn) else []
+    from = @told[0].size
+    for Job { player, order } in jobs {
+      if @hear(:order(player, order))[player] == Refusal.no_water.line() {
+        return "No: there'd be no water for a tug at {order.words()[5..6]} in turn {turn}.\n"
+      }
+    }
+
+    for player in 0..5 {
+      if not @told[0][from..].contains("Orders:") { @act(:order(player, :rest)) }
+    }
+
+    told = @told[0][from..]
+    words = jobs.map(job => job.order.words()).join(", ")
+    slide = between(told, "Slide  ", " m/turn")
+    swing = between(told, "Swing  ", "\n").replace(" deg/turn", "")
+    expected.add("Turn {turn}: {if jobs.is_empty() { "rest" } else { words }}. ")
+    expected.add("Slide {slide}, swing {swing}.\n")
+    for scrape in told.lines().filter_map(line => line.strip_prefix("Scrape! ")) {
+      expected.add("Would scrape: {scrape}\n")
+    }
+
+    if ["berthed", "holed", "aground"].first_where(fate => told.contains("he's {fate}"))
+        is some(fate) {
+      expected.add("She'd be {fate} in turn {turn}.\n")
+      break
+    }
+  }
+
+  starts = ["#", "Slide ", "Swing ", "Berth ", "Damage ", "No water", "She's in the berth"]
+  for line in told.lines() {
+    if starts.any(start => line.starts_with(start)) { expected.add("{line}\n") }
+  }
+
+  expected + "This is only a plot. It's still turn {first_turn}.\n"
+}
+
+fn expect_plot_is_true(party: Party, turns: [List<Job>]) {
+  now = party.answers(0, :chart)[0]
+  if not now.contains("=== Turn ") { return }
+  plotted = party.answers(0, :plot(turns.map(jobs => jobs.map(job => job.order))))[0]
+  var crew = copy party
+  expected = crew.play_out(between(now, "=== Turn ", " ").to_int() else panic("no turn"), turns)
+  expect plotted.lines().size == expected.lines().size
+  for at, line in expected.lines() {
+    drawn = plotted.lines()[at]
+    var unmarked = copy drawn.bytes
+    if line.starts_with("#") {
+      for column, symbol in drawn.bytes {
+        if "+123456".has(symbol) and " .o<>^v".has(line[column]) { unmarked[column] = line[column] }
+      }
+    }
+
+    expect unmarked.utf8_lossy() == line
+  }
+}
+
+type Age = Int where 0 <= it < 60
+
+test "a crew who play a plot's orders, from any seats, get just what it showed" (
+  harbor: Harbor,
+  size: CrewSize,
+  age: Age,
+  plan: List<List<Job>>,
+) {
+  var party = Party(harbor, size)
+  for _ in 0..age { party.act(:all_order(:rest)) }
+  expect_plot_is_true(party, plan.first_items(6).map(jobs => one_each(jobs, size)))
+}
+
+// Generated plans seldom end a game, or scrape more than once.
+test "so do a crew who ram a pier, or who berth her" {
+  harbor = each(Harbor.all)
+  ram = List.filled_by(3, player => Job { player: 2 - player, order: :work(:push, :k, 3) })
+  safe = pilot.plan(harbor)
+    .map(orders => List.filled_by(3, player => Job { player, order: orders[player] }))
+  turns = each(List.filled(12, ram), safe)
+  var party = Party(harbor)
+  for at, jobs in turns {
+    expect_plot_is_true(party, turns[at..].first_items(6))
+    for job in jobs { party.act(:order(job.player, job.order)) }
+  }
+
+  expect party.told[0].contains("=== The end ===")
 }
