@@ -47,6 +47,34 @@ fn play_longest_games(port: net.Port) {
   for client in clients { _ = read_through(client, "she's aground after 60 turns.") }
 }
 
+// A full crew each ask for 50 plots of the longest plan at once, and then it's shown 50 times.
+fn plot_longest_plans(port: net.Port) {
+  var clients = List<net.Conn>()
+  for captain in 0..5 {
+    client = net.connect("127.0.0.1", port)
+    client.add("join plotters c{captain}\n".bytes)
+    _ = read_through(client, "c{captain} joins")
+    clients.push(client)
+  }
+
+  clients[0].add("start dock\n".bytes)
+  for client in clients { _ = read_through(client, "c0 has the radio.") }
+  turn = "push k 3, pull k 3, push l 1, pull l 1, push a 1"
+  plan = "{turn}{" then {turn}".repeat(5)}\n"
+  for client in clients { client.add("{"plot {plan}".repeat(50)}chart\n".bytes) }
+  for client in clients { expect_plots(read_through(client, "c0 has the radio."), 50) }
+  for _ in 0..50 {
+    clients[0].add("show {plan}".bytes)
+    for client in clients {
+      expect_plots(read_through(client, "It's still turn 1.\n"), 1)
+    }
+  }
+}
+
+fn expect_plots(told: Str, count: Int) {
+  if told.count("\nTurn 6: push K 3, pull K 3") != count { panic("a plot is missing") }
+}
+
 // Three captains start a game and leave. Returns the line that one of them can rejoin with.
 fn desert_ship(port: net.Port, ship: Str) -> Text {
   var clients = List<net.Conn>(), told = ""
@@ -89,6 +117,7 @@ fn main() {
 
   send_long_lines(port)
   desert_too_many_ships(port)
+  plot_longest_plans(port)
   play_longest_games(port)
 
   // On Windows, :term is a kill.
