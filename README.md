@@ -95,8 +95,19 @@ sending a flood of talk or of shown plots that disconnects a crewmate.
   everyone's report is made from. The report's wording is only tested.
 - **Secrecy.** Until the turn is played, the others are told the same whichever order you sealed, and
   whether or not you changed it, through any run of commands, leaving and rejoining. That covers
-  refusals too, but not timing. That nothing else in the server gives it away, and that only you hear of
-  your own refused order or see your key, are only tested.
+  plots, the lookout and refusals too, but not timing. That nothing else in the server gives it away, and
+  that only you hear of your own refused order or see your key, are only tested.
+- **Plots.** A plot follows its plan for six turns, or until the game would end. Each of its orders has
+  water, and each turn has just the motion, scrapes and outcome that playing those orders gives. The
+  tugs' effort is the same whichever captains give them, with the rest resting. That the scrapes are then
+  the same too, and a plot's words and marks, are only tested. A bare `plot` is always answered in a game
+  that isn't blind, and a plan with too many orders never is. That no other plan is refused unless it
+  lacks water is only tested.
+- **Who sees a plot.** `plot` is answered to its sender alone. `show` is accepted only from the radio's
+  holder, who can show whatever they could plot, and everyone who's there is sent it. Neither changes
+  any crew or game.
+- **Blind games.** A game is blind just if it was started so, and stays so until it ends. Its plots and
+  shows are all refused. That it has no lookout is only tested.
 - **Seats.** Three to five captains can start a game, and no other number. Captains and seats match one to
   one, and each seat keeps its name and key until the game ends. Leaving takes out that captain alone.
   Rejoining gets a seat just with a captain's key, and it's that captain's seat.
@@ -114,7 +125,7 @@ sending a flood of talk or of shown plots that disconnects a crewmate.
   hard a blow was, and the words for it, are only tested.
 - A command from a connection that's being closed changes nothing.
 
-Apart from that last rule, the proofs stop at a crew, which returns messages that are each addressed
+Apart from that last rule, and that plots change nothing, the proofs stop at a crew, which returns messages that are each addressed
 to a connection. Reading a line, passing it to the right crew, noticing a dropped connection and
 delivering those messages are only tested. The proofs also say nothing of a call that panics, as on
 an overflow.
@@ -130,6 +141,9 @@ an overflow.
   generated commands. Two such runs that differ in one order look the same to everyone else.
 - When a deserted ship is forgotten, and the whole answer to each `rejoin`, against that same model.
   The limit of 1,000 ships has tests of its own, one of them on the built server.
+- A plot's whole answer but for its marks, against what a crew are told when they go on to play its
+  plan, with generated plans. Its marks and the sequence of its refusals have tests of their own.
+- The lookout, against the model of a crew and against what then happens to a drifting ship.
 - Each spot's water, against a plain model, at every whole degree and all over each harbor.
 - Her slide, swing and momentum in open water, against a plain model, with generated orders.
 - Bounces, including that piers neither hold nor fling her, with generated voyages.
@@ -141,7 +155,7 @@ an overflow.
 ## The code
 
 From the bottom up, src/ has `geometry`, `tug` (orders and forces), `harbor`, `ship` (motion),
-`voyage` (scrapes and outcome), `game` (sealed orders and the radio), `crew`, `state` (all the ships
-and outboxes) and `talk` (one connection). `command` reads what players type, and `chart`, `report`,
-`refusal` and `help` have the words that they're sent. `crew_terms` and `secrecy` are parts of `crew`,
-and are only there for its proofs.
+`voyage` (scrapes and outcome), `plot` (plans and the lookout), `game` (sealed orders and the radio),
+`crew`, `state` (all the ships and outboxes) and `talk` (one connection). `command` reads what players
+type, and `chart`, `report`, `refusal` and `help` have the words that they're sent. `crew_terms` and
+`secrecy` are parts of `crew`, and are only there for its proofs.

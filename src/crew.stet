@@ -42,6 +42,10 @@ pub type Crew {
   claim every method {
     if old @game is not none and @game is not none { keep_their_seats(old @captains, @captains) }
   }
+  // Whoever comes and goes, a game is blind from start to end, or not at all.
+  claim every method {
+    if old @game is some(before) and @game is some(after) { after.is_blind == before.is_blind }
+  }
   // The ending that's kept is the latest game's, and has just that game's keys.
   claim every method {
     if old @game is not none and @game is none {
@@ -203,7 +207,7 @@ pub fn Crew.leave(edit self, client: ClientId, now: MonotonicTime) -> List<Notic
 
 pub fn Crew.start(edit self, harbor: Harbor, is_blind: Bool) -> List<Notice> fails Refusal {
   claim succeeds == (old @game is none and 3 <= old @captains.size <= 5)
-  claim if succeeds { @game is not none } else { self == old self }
+  claim if succeeds { @game is some(game) and game.is_blind == is_blind } else { self == old self }
   claim @has_same_company(old self)
 
   if @game is not none { fail Refusal.under_way }
@@ -315,17 +319,35 @@ pub fn Crew.show_chart(self, client: ClientId) -> List<Notice> fails Refusal {
 }
 
 pub fn Crew.plot(self, client: ClientId, plan: Plan) -> List<Notice> fails Refusal {
-  claim if succeeds { result is [notice] and notice.to == client }
+  claim if succeeds {
+    @game is some(game)
+      and not game.is_blind
+      and result == [Notice { to: client, text: report.plotted(game.plot(plan)) }]
+  }
+
+  claim if @game is some(game) and not game.is_blind and plan.is_empty() { succeeds }
 
   [Notice { to: client, text: report.plotted(@game_to_plot().plot(plan)) }]
 }
 
 pub fn Crew.show_plot(self, client: ClientId, plan: Plan) -> List<Notice> fails Refusal {
-  claim if succeeds { @game is some(game) and @seat_of(client) == game.radio }
+  claim if succeeds {
+    @game is some(game)
+      and not game.is_blind
+      and @seat_of(client) == game.radio
+      and @tells_everyone(result, report.shown(@captains[game.radio].name, game.plot(plan)))
+  }
+
+  // The radio's holder can show whatever they could plot.
+  claim if @game is some(game)
+      and @seat_of(client) == game.radio
+      and @plot(client, plan) returns _ {
+    succeeds
+  }
 
   game = @game_to_plot()
   name = @speaker(client)
-  @tell_all("[radio] {name} shows a plot.\n" + report.plotted(game.plot(plan)))
+  @tell_all(report.shown(name, game.plot(plan)))
 }
 
 fn Crew.game_to_plot(self) -> read Game fails Refusal {

@@ -27,11 +27,13 @@ pub type Game {
   }
   // Whoever else comes and goes, the radio can't miss a captain who stays.
   claim every method { radio_misses_nobody(old self, self) }
+  claim every method { @is_blind == old @is_blind }
 
 pub fn Game.new(harbor: Harbor, captains: Size, is_blind: Bool = false) -> Game fails Refusal {
   claim succeeds == (3 <= captains <= 5)
   claim if succeeds {
-    result.seats.size == captains
+    result.is_blind == is_blind
+      and result.seats.size == captains
       and result.seats.all(seat => seat.sealed is none and not seat.is_away)
   }
 
@@ -79,7 +81,13 @@ fn positions(flags: [Bool]) -> List<Size> {
   found
 }
 
-pub fn Game.plot(self, plan: Plan) -> Plot fails Refusal { Plot(@voyage, @seats.size, plan) }
+pub fn Game.plot(self, plan: Plan) -> Plot fails Refusal {
+  claim if succeeds { result.is_true_to(@voyage, plan) }
+  claim if plan.any(orders => orders.size > @seats.size) { fails }
+  claim if plan.is_empty() { succeeds }
+
+  Plot(@voyage, @seats.size, plan)
+}
 
 // Takes a captain's first order of this turn.
 pub fn Game.seal(edit self, seat: Size, order: Order) fails Refusal {

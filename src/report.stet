@@ -38,6 +38,8 @@ pub fn plotted(plot: Plot) -> Text {
   text + chart.draw(end, track) + "This is only a plot. It's still turn {turn}.\n"
 }
 
+pub fn shown(name: Str, plot: Plot) -> Text { "[radio] {name} shows a plot.\n" + plotted(plot) }
+
 fn leg_plotted(leg: Leg) -> Text {
   Leg { orders, voyage } = leg
   work: Text = if orders.is_empty() {

@@ -56,6 +56,7 @@ pub fn State.disconnect(edit self, edit tx: Tx, id: ClientId) {
 pub fn State.run(edit self, edit tx: Tx, id: ClientId, command: Command) fails Refusal {
   // A client that has been sent away has no more say, even if its next line has already arrived.
   claim if (old self).is_dismissed(id) { identical(self, old self) }
+  claim if command is :plot(_) | :show(_) { identical(@crews, old @crews) }
 
   if @is_dismissed(id) { return }
   now = Clock.monotonic()

@@ -67,6 +67,13 @@ pub proof fn sequence_is_irrelevant(orders: [Order], shuffled: [Order]) {
   claim combined(orders) == combined(shuffled)
 }
 
+// A plan may leave out the tugs that rest, and give the others in any sequence.
+pub proof fn resting_tugs_are_irrelevant(planned: [Order], resting: [Order], by_seat: [Order]) {
+  require every order in resting { order is :rest }
+  require is_permutation(planned + resting, by_seat)
+  claim combined(planned) == combined(by_seat)
+}
+
 spec fn slides_and_swings(effort: Effort) -> Bool {
   (effort.ahead != 0 or effort.to_port != 0) and effort.swing != 0
 }
