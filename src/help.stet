@@ -42,10 +42,13 @@ pub const commands: Str = """
 
   A plan is 1 to 6 turns, with then between turns and commas between orders:
     plot push e 3, push f 3 then push d 2
-  Tugs that it leaves out rest, and all rest once it runs out. Sealed orders play
-  no part. On a plot's chart, + is her middle now, and 1 to 6 after each turn.
+  Each order takes a tug, and needs water where she'd be. Tugs that it leaves out
+  rest, and all rest once it runs out. Sealed orders play no part. A plot stops
+  early if the game would end. On its chart, + marks her middle now, and 1 to 6
+  her middle after each turn. Plot as often as you like, sealed or not.
 
-  If she'd scrape within six turns with all resting, the chart's lookout says so.
+  If she'd scrape within six turns with all resting, the lookout says so under
+  the chart. A blind game has no plots and no lookout until it ends.
 
   To win, end a turn with the whole hull in the dotted berth, and her slide and
   swing both under 1.0. You lose at 100% damage, or after 60 turns.
