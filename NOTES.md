@@ -20,8 +20,10 @@ None.
     just begun.
 11. Only a key from that game gets its seat or its kept ending.
 12. A plot is true: a crew who play its orders get just the motion, scrapes and outcome that it showed.
-13. Plotting changes nothing in the game, and no plot or lookout gives away a sealed order.
+13. Plotting changes nothing in the game, so my order stays sealed as it was. No plot or lookout gives
+    it away to anyone else.
 14. Only the radio's holder can put a plot in front of the others.
+15. Once I've sealed, my bare `plot` is just what I'd get by typing my order as its plan.
 
 ## Other rules that a player would notice
 
@@ -47,20 +49,23 @@ None.
   with her middle holes her, and one bow-on to a wall does 84%. Being holed outranks being berthed in
   the same turn.
 - A plot covers six turns, beginning with the current one, and stops early where the game would end.
-  Any captain may plot, sealed or not, as often as they like. Sealed orders play no part, not even
-  their own. Tugs that the plan leaves out rest, and all rest once it runs out.
+  Any captain may plot, sealed or not, as often as they like. Tugs that the plan leaves out rest, and
+  all rest once it runs out.
+- A bare `plot` begins with its sender's sealed order as it stands now, even after a `change` or a
+  `rejoin`. With none, all rest. Sealed orders play no other part in any plot.
 - A plot gives each turn's orders in the sequence typed, her figures at its end and its scrapes. Then
   come any outcome, and the chart after the last plotted turn, with no lookout or radio line. Its marks
   are placed in cells as the letters are. One covers water, berth, hull or an earlier mark, but never
   a letter.
-- `show` sends the same answer as `plot` to every captain who's there, under a radio line. It counts
-  as speaking, and seals nothing.
+- `show PLAN` sends the same answer as `plot PLAN` to every captain who's there, under a radio line. A
+  bare `show` is `show rest`, whatever its sender has sealed, since anything else would give their
+  order away. A show counts as speaking, and seals nothing.
 - A plot or a show is refused, to its sender alone, for the first of these that applies: a malformed
   plan or one of over six turns; not being aboard, or no game; a blind game; `show` without the radio;
   more orders in any turn than the game has captains, counting rests and captains who are away; an
   order with no water where she'd be as its turn begins, and the plan's first is named. Turns after
   the game would end need no water, but still can't have too many orders.
-- If a bare `plot` would have any scrape, even a brush, the lookout names the first, just above the
+- If `plot rest` would have any scrape, even a brush, the lookout names the first, just above the
   radio line of each turn's chart. That includes `chart` and `rejoin`, but not the ending.
 - A blind game has no plots and no lookout, and says so under its task. It stays blind until it ends,
   even if it's deserted and kept. The next `start` chooses afresh.
