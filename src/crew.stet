@@ -327,9 +327,11 @@ pub fn Crew.plot(self, client: ClientId, plan: Plan) -> List<Notice> fails Refus
 
   claim if @game is some(game) and not game.is_blind and plan.is_empty() { succeeds }
 
-  [Notice { to: client, text: report.plotted(@game_to_plot().plot(plan)) }]
+  game = @game_to_plot()
+  [Notice { to: client, text: report.plotted(game.private_plot(@seat_of(client), plan)) }]
 }
 
+// A bare `show` leaves out its sender's sealed order, which the others mustn't learn.
 pub fn Crew.show_plot(self, client: ClientId, plan: Plan) -> List<Notice> fails Refusal {
   claim if succeeds {
     @game is some(game)

@@ -1,5 +1,6 @@
 // The rules of a turn: sealed orders, and who has the radio. Captains are known here by their
-// seats. The sealed orders are private to this module, and only `play_turn` gives them out.
+// seats. The sealed orders are private to this module. Only `play_turn` gives them out, apart from
+// a captain's own, which is in their `private_plot`.
 import ./harbor { Harbor }
 import ./plot { Plan, Plot }
 import ./refusal { Refusal }
@@ -87,6 +88,12 @@ pub fn Game.plot(self, plan: Plan) -> Plot fails Refusal {
   claim if plan.is_empty() { succeeds }
 
   Plot(@voyage, @seats.size, plan)
+}
+
+// With no plan, it begins with this captain's sealed order, so nobody else may be sent it.
+pub fn Game.private_plot(self, seat: Size, plan: Plan) -> Plot fails Refusal {
+  if plan.is_empty() and @seats[seat].sealed is some(order) { return @plot([[order]]) }
+  @plot(plan)
 }
 
 // Takes a captain's first order of this turn.

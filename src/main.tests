@@ -602,13 +602,13 @@ test "a bare plot shows its sender alone where she'd drift" with scenarios {
   })
 }
 
-test "a plot follows its plan, and sealed orders play no part" with scenarios {
+test "a plot follows a typed plan, and sealed orders play no part in it" with scenarios {
   with_server(() => {
     start_game()
-    bare = send("bob", "plot\n")
+    drift = send("bob", "plot\n")
     _ = send("ann", "push a 3\n")
     _ = send("bob", "pull k 2\n")
-    expect send("bob", "plot\n") == bare
+    expect send("bob", "plot rest\n") == drift
 
     lines = send("bob", "plot push e 3,push f 3 then PUSH D 2\n").lines().map(line => "{line}")
     expect lines[1] == "Turn 1: push E 3, push F 3. Slide 10.4, swing 0.0, heading 095."
@@ -617,6 +617,104 @@ test "a plot follows its plan, and sealed orders play no part" with scenarios {
     for told in [send("cy", "rest\n"), receive("ann"), receive("bob")] {
       expect told.contains("Orders: ann push A 3, bob pull K 2, cy rest.\n")
     }
+  })
+}
+
+test "a bare plot warns a captain of where their sealed order leads" with scenarios {
+  with_server(() => {
+    start_game(:mole)
+    drift = send("bob", "plot\n")
+    expect drift.lines()[1] == "Turn 1: rest. Slide 9.4, swing 0.0, heading 120."
+    expect not drift.contains("Would scrape")
+
+    _ = send("bob", "push g 3\n")
+    told = send("bob", "plot\n")
+    lines = told.lines()
+    expect lines[1] == "Turn 1: push G 3. Slide 9.6, swing 3.8 to port, heading 115."
+    expect lines[2] == "Turn 2: rest. Slide 9.1, swing 3.2 to port, heading 112."
+    expect lines[4].starts_with("Turn 4: ")
+    expect lines[5] == "Would scrape: Her port bow smashed into the mole at 8.1 m/turn: 65% damage."
+    expect told == send("bob", "plot push g 3\n")
+  })
+}
+
+test "a bare plot has nobody else's order, and leaves its own sealed" with scenarios {
+  with_server(() => {
+    start_game()
+    _ = send("ann", "push a 3\n")
+    _ = send("bob", "pull k 2\n")
+    told = send("bob", "plot\n")
+    expect told.contains("\nTurn 1: pull K 2. Slide 12.3, swing 0.5 to starboard, heading 096.\n")
+    expect told.contains("\nTurn 6: rest. Slide 9.5, swing 0.2 to starboard, heading 097.\n")
+    for report in [send("cy", "rest\n"), receive("ann"), receive("bob")] {
+      expect report.contains("Orders: ann push A 3, bob pull K 2, cy rest.\n")
+    }
+  })
+}
+
+const first_turn_at_rest: Str = "\nTurn 1: rest. Slide 13.2, swing 0.0, heading 095.\n"
+
+test "a bare plot follows a change, unless that's refused" with scenarios {
+  with_server(() => {
+    start_game()
+    _ = send("bob", "push d 2\nchange push e 3\n")
+    told = send("bob", "plot\n")
+    expect told.contains("\nTurn 1: push E 3. Slide 11.8, swing 0.7 to port, heading 094.\n")
+    expect send("bob", "change push z 9\n").starts_with("No: ")
+    expect send("bob", "plot\n") == told
+    _ = send("bob", "change rest\n")
+    expect send("bob", "plot\n").contains(first_turn_at_rest)
+  })
+}
+
+test "a sealed order isn't added to a typed plan, or to the next turn's plot" with scenarios {
+  with_server(() => {
+    start_game()
+    _ = send("bob", "push d 2\n")
+    expect send("bob", "plot rest\n").contains(first_turn_at_rest)
+    expect send("bob", "plot push e 3, push f 3, rest\n")
+      .contains("\nTurn 1: push E 3, push F 3, rest. Slide 10.4, swing 0.0, heading 095.\n")
+    _ = send("ann", "rest\n")
+    for told in [send("cy", "rest\n"), receive("ann"), receive("bob")] {
+      expect told.contains("Orders: ann rest, bob push D 2, cy rest.\n")
+    }
+
+    expect send("bob", "plot\n").lines()[1]
+      == "Turn 2: rest. Slide 12.6, swing 2.1 to starboard, heading 101."
+  })
+}
+
+test "after a rejoin, a bare plot has an order that stands, but no discarded one" with scenarios {
+  with_server(() => {
+    rejoin = start_game_with_keys()[1]
+    _ = send("bob", "push d 2\n")
+    close("bob")
+    _ = send("bob", rejoin)
+    expect send("bob", "plot\n")
+      .contains("\nTurn 1: push D 2. Slide 13.3, swing 2.5 to starboard, heading 098.\n")
+
+    for name in ["bob", "ann", "cy"] { close(name) }
+    _ = send("bob", rejoin)
+    expect send("bob", "plot\n").contains(first_turn_at_rest)
+  })
+}
+
+test "a blind game has no plot of a sealed order" with scenarios {
+  with_server(() => {
+    gather("hesper", ["ann", "bob", "cy"])
+    _ = send("ann", "start blind\n")
+    expect send("bob", "push d 2\n").ends_with("Sealed: push D 2.\n")
+    expect send("bob", "plot\n") == "No: this game is blind.\n"
+  })
+}
+
+test "a bare show doesn't give away its sender's sealed order" with scenarios {
+  with_server(() => {
+    start_game()
+    shown = "[radio] ann shows a plot.\n{send("ann", "plot rest\n")}"
+    _ = send("ann", "push d 2\n")
+    expect send("ann", "show\n") == shown
+    for name in ["bob", "cy"] { expect receive(name) == "ann is ready.\n{shown}" }
   })
 }
 

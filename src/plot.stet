@@ -1,5 +1,5 @@
 // Looks ahead to where a plan would take the ship. It plays a copy of the voyage by the game's own
-// rules, and is never given the game, so it can't see a sealed order.
+// rules, and is never given the game, so it knows no orders but the plan's.
 import ./refusal { Refusal }
 import ./tug { Order }
 import ./voyage { Scrape, Voyage }

@@ -135,8 +135,14 @@ fn expect_order_is_secret(party: Party, me: Player, mine: Order, other: Order, s
   for player in 0..5 { expect player == me or one.told[player] == two.told[player] }
 
   for step in steps {
-    heard = one.hear(step)
-    other_heard = two.hear(step)
+    var heard = one.hear(step), other_heard = two.hear(step)
+    if step == :plot(me, []) and heard[me].starts_with("=== Plot") {
+      // This is the one place where my order shows, and only to me.
+      expect other_heard[me].starts_with("=== Plot")
+      heard[me] = ""
+      other_heard[me] = ""
+    }
+
     for player in 0..5 {
       expect heard[player].cut_text("Orders:").0 == other_heard[player].cut_text("Orders:").0
     }
@@ -167,7 +173,7 @@ test "an order is secret from every seat, where some spots have no water" {
   me = each(0..4)
   spy = (me + 1) % 4
   var steps: List<Step> = [:join(4), :rejoin(4), :start(spy, :quay), :say(spy), :chart(spy)]
-  steps += [:plot(spy, []), :plot(me, [[:work(:pull, :d, 1)]]), :show(1)]
+  steps += [:plot(spy, []), :plot(me, []), :plot(me, [[:work(:pull, :d, 1)]]), :show(1)]
   steps += [:change(spy, :rest), :order(spy, :work(:pull, :d, 1))]  // Both are refused.
   steps += Spot.all.map(spot => Step.order(spy, :work(:pull, spot, 1)))
   steps += Spot.all.map(spot => Step.change(spy, :work(:pull, spot, 1)))
@@ -179,7 +185,7 @@ test "an order is secret from every seat, where some spots have no water" {
 
 // secrecy.stet only covers the calls that it lists. This draws from Command itself, so it covers
 // whatever `State.run` does, even for a command that's added later.
-test "no command gets an answer that depends on a sealed order" (
+test "no answer depends on my sealed order, but for my own bare plot" (
   me: Player,
   mine: Order,
   commands: List<Command>,
@@ -188,9 +194,10 @@ test "no command gets an answer that depends on a sealed order" (
   var two = copy one
   one.act(:order(me, mine))
   two.act(:order(me, :rest))
-  for command in commands.first_items(20) {
+  for command in commands.first_items(20) + [:plot([]), :show([])] {
     for sender in 0..5 {
-      expect one.answers(sender, command) == two.answers(sender, command)
+      typed: Command = if sender == me and command == :plot([]) { :plot([[mine]]) } else { command }
+      expect one.answers(sender, command) == two.answers(sender, typed)
     }
   }
 }
@@ -601,11 +608,12 @@ test "a plot changes nothing, and reaches the others only if the radio's holder 
   for me in 0..5 {
     plotted = party.answers(me, :plot(plan))
     shown = party.answers(me, :show(plan))
+    public = if plan.is_empty() { party.answers(me, :plot([[:rest]]))[me] } else { plotted[me] }
     is_shown = plotted[me].starts_with("=== Plot") and charts[me].contains("p{me} has the radio.")
     for player in 0..5 {
       expect player == me or plotted[player] == ""
       if is_shown and charts[player].contains("=== Turn") {
-        expect shown[player] == "[radio] p{me} shows a plot.\n{plotted[me]}"
+        expect shown[player] == "[radio] p{me} shows a plot.\n{public}"
       } else {
         expect if player == me { shown[me].starts_with("No: ") } else { shown[player] == "" }
       }
