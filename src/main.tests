@@ -718,6 +718,25 @@ test "a bare show doesn't give away its sender's sealed order" with scenarios {
   })
 }
 
+test "a bare plot that races the last order has its sender's order only in its turn"
+    with scenarios {
+  with_server(() => {
+    start_game()
+    _ = send("ann", "push a 3\n")
+    _ = send("bob", "pull k 2\n")
+    lines = ["plot\n", "plot\n", "rest\n"]
+    replies = simulate(only: [], () => tasks.map_index(3, seat => send(trio[seat], lines[seat])))
+    for seat, order in ["push A 3", "pull K 2"] {
+      told = replies[seat] + receive(trio[seat])
+      is_in_time = told.cut_text("Orders:").0.contains("=== Plot")
+      opening: Text = if is_in_time { "1 ===\nTurn 1: {order}. " } else { "2 ===\nTurn 2: rest. " }
+      expect told.count("=== Plot") == 1 and told.contains("=== Plot from turn {opening}")
+    }
+
+    expect not (replies[2] + receive("cy")).contains("=== Plot")
+  })
+}
+
 test "a plot that holes her does her no harm" with scenarios {
   with_server(() => {
     start_game(:mole)

@@ -489,6 +489,9 @@ fn Model.lookout(self) -> Text {
   ""
 }
 
+// What a player would have to type to get the same as their bare `plot`.
+fn Model.plan_of(self, player: Player) -> Plan { [[@orders.get(player) else :rest]] }
+
 // The whole reply to a player's `rejoin` from a new connection.
 fn Model.welcome(self, player: Player) -> Text {
   has_ending = @finishers.has(player) and @minutes_since_end < 10
@@ -526,6 +529,7 @@ fn expect_model_agrees(harbor: Harbor, size: CrewSize, steps: [Step]) -> Text {
       expect news.join("\n") == if model.is_here[player] { model.news.join("\n") } else { "" }
       expect party.hear(:chart(player))[player].ends_with(model.view(player))
       expect party.welcome(party.key_of(player)) == model.welcome(player)
+      expect party.answers(player, :plot([])) == party.answers(player, :plot(model.plan_of(player)))
     }
   }
 

@@ -47,18 +47,23 @@ fn play_longest_games(port: net.Port) {
   for client in clients { _ = read_through(client, "she's aground after 60 turns.") }
 }
 
-// A full crew each ask for 50 plots of the longest plan at once, and then it's shown 50 times.
-fn plot_longest_plans(port: net.Port) {
+fn start_full_crew(port: net.Port, ship: Str) -> List<net.Conn> {
   var clients = List<net.Conn>()
   for captain in 0..5 {
     client = net.connect("127.0.0.1", port)
-    client.add("join plotters c{captain}\n".bytes)
+    client.add("join {ship} c{captain}\n".bytes)
     _ = read_through(client, "c{captain} joins")
     clients.push(client)
   }
 
   clients[0].add("start dock\n".bytes)
   for client in clients { _ = read_through(client, "c0 has the radio.") }
+  clients
+}
+
+// A full crew each ask for 50 plots of the longest plan at once, and then it's shown 50 times.
+fn plot_longest_plans(port: net.Port) {
+  clients = start_full_crew(port, "plotters")
   turn = "push k 3, pull k 3, push l 1, pull l 1, push a 1"
   plan = "{turn}{" then {turn}".repeat(5)}\n"
   for client in clients { client.add("{"plot {plan}".repeat(50)}chart\n".bytes) }
@@ -68,6 +73,20 @@ fn plot_longest_plans(port: net.Port) {
     for client in clients {
       expect_plots(read_through(client, "It's still turn 1.\n"), 1)
     }
+  }
+}
+
+// Four of a full crew each seal an order, and then ask for 20 bare plots at once.
+fn plot_sealed_orders(port: net.Port) {
+  clients = start_full_crew(port, "sealers")
+  orders = ["push A 1", "pull D 2", "push K 3", "pull L 1"]
+  for seat, order in orders {
+    clients[seat].add("{order}\n{"plot\n".repeat(20)}chart\n".bytes)
+  }
+
+  for seat, order in orders {
+    told = read_through(clients[seat], "c0 has the radio.")
+    if told.count("\nTurn 1: {order}. ") != 20 { panic("a sealed order wasn't plotted") }
   }
 }
 
@@ -118,6 +137,7 @@ fn main() {
   send_long_lines(port)
   desert_too_many_ships(port)
   plot_longest_plans(port)
+  plot_sealed_orders(port)
   play_longest_games(port)
 
   // On Windows, :term is a kill.
