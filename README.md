@@ -46,8 +46,9 @@ jetty and the dotted berth:
 | `change push d 3`, `change rest` | Replace the order that you've sealed in this turn |
 | `say ease off` | Speak, if you have the radio |
 | `chart` | See the chart again |
-| `plot`, `plot push e 3, push f 3 then push d 2` | See the next six turns, if all rest or if they follow your plan. Nobody else is told |
-| `show`, `show push d 2` | Send that plot to everyone, if you have the radio |
+| `plot` | See the next six turns, beginning with your own sealed order if you have one. Nobody else is told |
+| `plot push e 3, push f 3 then push d 2` | See them as they'd be if the tugs followed just that plan |
+| `show`, `show push d 2` | Send everyone the plot of all resting, or of that plan, if you have the radio |
 | `rejoin SHIP KEY` | Take back your tug if you're cut off. You get the key when you join |
 | `help` | See these commands, and how much each spot slides and swings her |
 | `quit` | Leave |
@@ -61,7 +62,13 @@ turn's chart. So use `change` for second thoughts: if it comes too late, it's re
 
 A plan is one to six turns, with `then` between turns and commas between a turn's orders. A plot gives
 her slide, swing and scrapes turn by turn, and then the chart as it would be. There, `+` marks her
-middle now, and `1` to `6` her middle after each turn. It seals nothing, and ignores what's sealed.
+middle now, and `1` to `6` her middle after each turn. It seals nothing.
+
+Once you've sealed an order, a bare `plot` is just what `plot ORDER` gives: the other tugs rest, and
+all rest from the next turn on. It follows a `change`, and after `rejoin` it reminds you of an order
+that still stands. With nothing sealed, all rest. Sealed orders play no part in a typed plan or in any
+`show`, so `plot rest` always gives the plain drift, and a bare `show` keeps your order secret.
+
 If she'd scrape anything in the next six turns with all resting, each turn's chart warns you:
 
     Lookout: if all rest, she hits the mole in turn 4.

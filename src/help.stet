@@ -21,7 +21,7 @@ pub const commands: Str = """
     say MESSAGE       speak; during a game, only the captain with the radio may
     chart             see the chart again
     plot [PLAN]       see the next six turns, privately; it seals nothing
-    show [PLAN]       send that plot to everyone, if you have the radio
+    show [PLAN]       send a plot to everyone, if you have the radio
     help, quit
 
   The spots, where tugs work square to the hull:
@@ -43,9 +43,13 @@ pub const commands: Str = """
   A plan is 1 to 6 turns, with then between turns and commas between orders:
     plot push e 3, push f 3 then push d 2
   Each order takes a tug, and needs water where she'd be. Tugs that it leaves out
-  rest, and all rest once it runs out. Sealed orders play no part. A plot stops
-  early if the game would end. On its chart, + marks her middle now, and 1 to 6
-  her middle after each turn. Plot as often as you like, sealed or not.
+  rest, and all rest once it runs out. A plot stops early if the game would end.
+  On its chart, + marks her middle now, and 1 to 6 her middle after each turn.
+  Plot as often as you like, sealed or not.
+
+  A bare plot begins with your own sealed order, if you have one, and otherwise
+  all rest. Sealed orders play no part in a typed plan, or in any show. So plot
+  rest always gives the plain drift, and a bare show keeps your order secret.
 
   If she'd scrape within six turns with all resting, the lookout says so under
   the chart. A blind game has no plots and no lookout until it ends.
