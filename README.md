@@ -102,17 +102,20 @@ sending a flood of talk or of shown plots that disconnects a crewmate.
   everyone's report is made from. The report's wording is only tested.
 - **Secrecy.** Until the turn is played, the others are told the same whichever order you sealed, and
   whether or not you changed it, through any run of commands, leaving and rejoining. That covers
-  plots, the lookout and refusals too, but not timing. That nothing else in the server gives it away, and
-  that only you hear of your own refused order or see your key, are only tested.
+  their plots, anyone's `show`, the lookout and refusals too, but not timing. That nothing else in the
+  server gives it away, and that only you hear of your own refused order or see your key, are only
+  tested.
 - **Plots.** A plot follows its plan for six turns, or until the game would end. Each of its orders has
   water, and each turn has just the motion, scrapes and outcome that playing those orders gives. The
   tugs' effort is the same whichever captains give them, with the rest resting. That the scrapes are then
   the same too, and a plot's words and marks, are only tested. A bare `plot` is always answered in a game
   that isn't blind, and a plan with too many orders never is. That no other plan is refused unless it
   lacks water is only tested.
+- **Your own order.** While you have an order sealed, your bare `plot` is just what you'd get by typing
+  that order as its plan. With none sealed, all rest. Nothing is added to a typed plan or to a `show`.
 - **Who sees a plot.** `plot` is answered to its sender alone. `show` is accepted only from the radio's
-  holder, who can show whatever they could plot, and everyone who's there is sent it. Neither changes
-  any crew or game.
+  holder, who can show any plan that they could plot, and everyone who's there is sent it. Neither
+  changes any crew, game or sealed order.
 - **Blind games.** A game is blind just if it was started so, and stays so until it ends. Its plots and
   shows are all refused. That it has no lookout is only tested.
 - **Seats.** Three to five captains can start a game, and no other number. Captains and seats match one to
@@ -150,6 +153,7 @@ an overflow.
   The limit of 1,000 ships has tests of its own, one of them on the built server.
 - A plot's whole answer but for its marks, against what a crew are told when they go on to play its
   plan, with generated plans. Its marks and the sequence of its refusals have tests of their own.
+- Which order a bare `plot` begins with as captains come and go, against the model of a crew.
 - The lookout, against the model of a crew and against what then happens to a drifting ship.
 - Each spot's water, against a plain model, at every whole degree and all over each harbor.
 - Her slide, swing and momentum in open water, against a plain model, with generated orders.

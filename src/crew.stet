@@ -319,13 +319,22 @@ pub fn Crew.show_chart(self, client: ClientId) -> List<Notice> fails Refusal {
 }
 
 pub fn Crew.plot(self, client: ClientId, plan: Plan) -> List<Notice> fails Refusal {
+  // A bare plot is of its sender's sealed order, if there is one. Any other is of just what's
+  // typed.
   claim if succeeds {
     @game is some(game)
       and not game.is_blind
-      and result == [Notice { to: client, text: report.plotted(game.plot(plan)) }]
+      and if plan.is_empty() and game.sealed_orders()[@seat_of(client)] is some(order) {
+        result == [Notice { to: client, text: report.plotted(game.plot([[order]])) }]
+      } else {
+        result == [Notice { to: client, text: report.plotted(game.plot(plan)) }]
+      }
   }
 
   claim if @game is some(game) and not game.is_blind and plan.is_empty() { succeeds }
+  claim if @game is some(game) and not game.is_blind and plan is [[order]] {
+    if game.voyage.allows(order) { succeeds }
+  }
 
   game = @game_to_plot()
   [Notice { to: client, text: report.plotted(game.private_plot(@seat_of(client), plan)) }]

@@ -48,8 +48,9 @@ pub spec fn Game.seat_count(self) -> Int { @seats.size }
 // Only claims can call this, so it gives nothing away.
 pub spec fn Game.sealed_orders(self) -> [Order?] { @seats.map(seat => seat.sealed) }
 
-// The same captains have sealed an order in both games, but the orders may be any at all.
-pub spec fn Game.differs_only_in_orders(self, other: Game) -> Bool {
+// The same captains have sealed an order in both games. Those in the `secret` seats may be any at
+// all, and the rest are the same.
+pub spec fn Game.differs_only_in_orders(self, other: Game, secret: [Size]) -> Bool {
   @voyage == other.voyage
     and @radio == other.radio
     and @is_blind == other.is_blind
@@ -57,6 +58,7 @@ pub spec fn Game.differs_only_in_orders(self, other: Game) -> Bool {
     and every at, seat in @seats {
       seat.is_away == other.seats[at].is_away
         and (seat.sealed is none) == (other.seats[at].sealed is none)
+        and (secret.has(at) or seat.sealed == other.seats[at].sealed)
     }
 }
 
@@ -86,12 +88,15 @@ pub fn Game.plot(self, plan: Plan) -> Plot fails Refusal {
   claim if succeeds { result.is_true_to(@voyage, plan) }
   claim if plan.any(orders => orders.size > @seats.size) { fails }
   claim if plan.is_empty() { succeeds }
+  claim if plan is [[order]] and @voyage.allows(order) { succeeds }
 
   Plot(@voyage, @seats.size, plan)
 }
 
 // With no plan, it begins with this captain's sealed order, so nobody else may be sent it.
 pub fn Game.private_plot(self, seat: Size, plan: Plan) -> Plot fails Refusal {
+  claim if plan.is_empty() { succeeds }
+
   if plan.is_empty() and @seats[seat].sealed is some(order) { return @plot([[order]]) }
   @plot(plan)
 }

@@ -18,6 +18,7 @@ pub fn Plot.new(start: Voyage, tugs: Size, plan: Plan) -> Plot fails Refusal {
   claim if succeeds { result.is_true_to(start, plan) }
   claim if plan.any(orders => orders.size > tugs) { fails :too_few_tugs(tugs) }
   claim if plan.is_empty() { succeeds }
+  claim if plan is [[order]] and tugs >= 1 and start.allows(order) { succeeds }
 
   if plan.any(orders => orders.size > tugs) { fail Refusal.too_few_tugs(tugs) }
   var voyage = copy start, legs = List<Leg>()

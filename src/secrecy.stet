@@ -1,8 +1,9 @@
 // Proves that a crew gives away no order before its turn is played. Nothing calls this code.
 //
 // It compares two worlds. The first two functions show that a captain's choice leaves them
-// differing only in what's sealed. The third shows that nobody can then tell them apart, and that
-// they stay that alike, so it covers any run of commands.
+// differing only in what's sealed in that captain's seat, which is `secret`. The third shows that
+// nobody else can then tell them apart, and that they stay that alike, so it covers any run of
+// commands.
 part of crew
 
 type Reply<T> = told(T) | refused(Refusal)
@@ -17,17 +18,18 @@ pub fn sealing_tells_nothing(
 ) -> ProofOnly<Bool> fails nothing {
   claim result
 
+  secret = [crew.seat_of(client)]
   var one = copy crew, other = copy crew
 
   // A refused order isn't sealed, and has no notices.
   told = one.give_order(client, order, now) catch _ { return proof_only(true) }
   other_told = other.give_order(client, other_order, now) catch _ { return proof_only(true) }
-  prove crew.waits_for_nobody_but(client) or one.differs_only_in_orders(other)
+  prove crew.waits_for_nobody_but(client) or one.differs_only_in_orders(other, secret)
   proof_only(
     crew.waits_for_nobody_but(client)
       or (told.filter(notice => notice.to != client)
           == other_told.filter(notice => notice.to != client)
-        and one.differs_only_in_orders(other))
+        and one.differs_only_in_orders(other, secret))
   )
 }
 
@@ -36,56 +38,62 @@ pub fn changing_tells_nothing(crew: Crew, client: ClientId, order: Order) -> Pro
     fails nothing {
   claim result
 
+  secret = [crew.seat_of(client)]
   var changed = copy crew
   told = changed.change_order(client, order) catch _ { return proof_only(changed == crew) }
-  proof_only(told.all(notice => notice.to == client) and changed.differs_only_in_orders(crew))
+  proof_only(
+    told.all(notice => notice.to == client) and changed.differs_only_in_orders(crew, secret)
+  )
 }
 
-// Whatever has been sealed, a command gets the same notices or the same refusal. This has to make
-// the calls that `State.run` makes on a crew.
+// Whatever has been sealed in the secret seats, a command gets the same notices or the same
+// refusal, apart from the words of those seats' own bare plots. This has to make the calls that
+// `State.run` makes on a crew.
 pub fn commands_tell_nothing(
   edit one: Crew,
   edit other: Crew,
+  secret: [Size],
   client: ClientId,
   command: Command,
   now: MonotonicTime,
 ) -> ProofOnly<Bool> fails nothing {
-  proved require one.differs_only_in_orders(other)
+  proved require one.differs_only_in_orders(other, secret)
   claim result
 
   is_same = match command {
-    :order(order) => return ordering_tells_nothing(edit one, edit other, client, order, now)
-    :quit => return leaving_tells_nothing(edit one, edit other, client, now)
+    :order(order) => return ordering_tells_nothing(edit one, edit other, secret, client, order, now)
+    :quit => return leaving_tells_nothing(edit one, edit other, secret, client, now)
     :rejoin(_, key) if not one.has_place_for(key) => not other.has_place_for(key)
       and reply(() => one.show_ending(client, key, now))
         == reply(() => other.show_ending(client, key, now))
-    :rejoin(_, key) => return rejoining_tells_nothing(edit one, edit other, client, key, now)
+    :rejoin(_, key) =>
+      return rejoining_tells_nothing(edit one, edit other, secret, client, key, now)
     :join(_, name) => reply(() => one.join(client, name)) == reply(() => other.join(client, name))
     :start(harbor, is_blind) =>
       reply(() => one.start(harbor, is_blind)) == reply(() => other.start(harbor, is_blind))
     :change(order) =>
       reply(() => one.change_order(client, order)) == reply(() => other.change_order(client, order))
     :chart => reply(() => one.show_chart(client)) == reply(() => other.show_chart(client))
-    :plot(plan) => reply(() => one.plot(client, plan)) == reply(() => other.plot(client, plan))
-    :show(plan) =>
-      reply(() => one.show_plot(client, plan)) == reply(() => other.show_plot(client, plan))
+    :plot(plan) => return plotting_tells_nothing(one, other, secret, client, plan)
+    :show(plan) => return showing_tells_nothing(one, other, secret, client, plan)
     :say(text) => reply(() => one.say(client, text)) == reply(() => other.say(client, text))
     :help => true
   }
 
-  proof same_roll_call(one, other)
-  proof_only(is_same and one.differs_only_in_orders(other))
+  proof same_roll_call(one, other, secret)
+  proof_only(is_same and one.differs_only_in_orders(other, secret))
 }
 
 // Even the last captain learns nothing from an order that's refused.
 fn ordering_tells_nothing(
   edit one: Crew,
   edit other: Crew,
+  secret: [Size],
   client: ClientId,
   order: Order,
   now: MonotonicTime,
 ) -> ProofOnly<Bool> fails nothing {
-  proved require one.differs_only_in_orders(other)
+  proved require one.differs_only_in_orders(other, secret)
   claim result
 
   spec is_last = one.waits_for_nobody_but(client)
@@ -95,36 +103,79 @@ fn ordering_tells_nothing(
   told = reply(() => one.give_order(client, order, now))
   other_told = reply(() => other.give_order(client, order, now))
   spec plays_turn = is_last and told is :told(_) and other_told is :told(_)
-  proof same_roll_call(one, other)
-  proof_only(plays_turn or (told == other_told and one.differs_only_in_orders(other)))
+  proof same_roll_call(one, other, secret)
+  proof_only(plays_turn or (told == other_told and one.differs_only_in_orders(other, secret)))
+}
+
+// A bare plot may show a captain their own order, but it's sent to nobody else.
+fn plotting_tells_nothing(
+  one: Crew,
+  other: Crew,
+  secret: [Size],
+  client: ClientId,
+  plan: Plan,
+) -> ProofOnly<Bool> fails nothing {
+  proved require one.differs_only_in_orders(other, secret)
+  claim result
+
+  told = reply(() => one.plot(client, plan))
+  other_told = reply(() => other.plot(client, plan))
+  proof_only(
+    told == other_told
+      or (plan.is_empty()
+        and secret.has(one.seat_of(client))
+        and told is :told([notice])
+        and other_told is :told([other_notice])
+        and notice.to == client
+        and other_notice.to == client)
+  )
+}
+
+// A show goes to everyone, so even a bare one mustn't depend on its sender's order.
+fn showing_tells_nothing(
+  one: Crew,
+  other: Crew,
+  secret: [Size],
+  client: ClientId,
+  plan: Plan,
+) -> ProofOnly<Bool> fails nothing {
+  proved require one.differs_only_in_orders(other, secret)
+  claim result
+
+  told = reply(() => one.show_plot(client, plan))
+  other_told = reply(() => other.show_plot(client, plan))
+  proof same_roll_call(one, other, secret)
+  proof_only(told == other_told)
 }
 
 fn leaving_tells_nothing(
   edit one: Crew,
   edit other: Crew,
+  secret: [Size],
   client: ClientId,
   now: MonotonicTime,
 ) -> ProofOnly<Bool> fails nothing {
-  proved require one.differs_only_in_orders(other)
+  proved require one.differs_only_in_orders(other, secret)
   claim result
 
   spec plays_turn = one.waits_for_nobody_but(client)
   told = one.leave(client, now)
   other_told = other.leave(client, now)
   prove plays_turn or not (one.is_deserted() or other.is_deserted())
-  prove plays_turn or one.differs_only_in_orders(other)
-  proof same_roll_call(one, other)
-  proof_only(plays_turn or (told == other_told and one.differs_only_in_orders(other)))
+  prove plays_turn or one.differs_only_in_orders(other, secret)
+  proof same_roll_call(one, other, secret)
+  proof_only(plays_turn or (told == other_told and one.differs_only_in_orders(other, secret)))
 }
 
 fn rejoining_tells_nothing(
   edit one: Crew,
   edit other: Crew,
+  secret: [Size],
   client: ClientId,
   key: Str,
   now: MonotonicTime,
 ) -> ProofOnly<Bool> fails nothing {
-  proved require one.differs_only_in_orders(other)
+  proved require one.differs_only_in_orders(other, secret)
   claim result
 
   told = reply(() => one.rejoin(client, key, now))
@@ -134,22 +185,22 @@ fn rejoining_tells_nothing(
     replaced == other_replaced
   }
 
-  prove one.differs_only_in_orders(other)
-  proof same_roll_call(one, other)
-  proof_only(told == other_told and one.differs_only_in_orders(other))
+  prove one.differs_only_in_orders(other, secret)
+  proof same_roll_call(one, other, secret)
+  proof_only(told == other_told and one.differs_only_in_orders(other, secret))
 }
 
 fn reply<T>(act: fn() -> T fails Refusal) -> Reply<T> {
   :told(act() catch refusal { return :refused(refusal) })
 }
 
-spec fn Crew.differs_only_in_orders(self, other: Crew) -> Bool {
+spec fn Crew.differs_only_in_orders(self, other: Crew, secret: [Size]) -> Bool {
   @ship == other.ship
     and @captains == other.captains
     and @ending == other.ending
     and @game is some(game)
     and other.game is some(other_game)
-    and game.differs_only_in_orders(other_game)
+    and game.differs_only_in_orders(other_game, secret)
 }
 
 spec fn Crew.waits_for_nobody_but(self, client: ClientId) -> Bool {
@@ -158,8 +209,8 @@ spec fn Crew.waits_for_nobody_but(self, client: ClientId) -> Bool {
 }
 
 // Who's told, and who's named as awaited, don't depend on the orders.
-proof fn same_roll_call(one: Crew, other: Crew) {
-  claim if one.differs_only_in_orders(other)
+proof fn same_roll_call(one: Crew, other: Crew, secret: [Size]) {
+  claim if one.differs_only_in_orders(other, secret)
       and one.game is some(game)
       and other.game is some(other_game) {
     game.present_seats() == other_game.present_seats()
