@@ -144,7 +144,6 @@ fn showing_tells_nothing(
 
   told = reply(() => one.show_plot(client, plan))
   other_told = reply(() => other.show_plot(client, plan))
-  proof same_roll_call(one, other, secret)
   proof_only(told == other_told)
 }
 
