@@ -75,7 +75,9 @@ If she'd scrape anything in the next six turns with all resting, each turn's cha
 
 For a game with no plots and no lookout, begin it with `start blind`, or `start mole blind` and so on.
 
-If your whole crew is cut off, you have 10 minutes to `rejoin`, and the unfinished turn starts afresh.
+Nobody waits for a captain who's cut off: their tug rests, unless they'd sealed an order. If your whole
+crew is cut off, you have 10 minutes to `rejoin`, and the unfinished turn starts afresh. But if those
+who hadn't sealed all dropped before someone who had, that turn has already been played.
 If you miss the end of a game, `rejoin` within 10 minutes gets you its final chart and account.
 
 Captains are trusted friends. Nothing stops one from signalling by timing or by rejoining, or from
@@ -83,62 +85,63 @@ sending a flood of talk or of shown plots that disconnects a crewmate.
 
 ## What's proved
 
-- Swapping two captains' submissions within a turn leaves the game exactly the same, and the tugs'
-  combined effort doesn't depend on their sequence. That covers orders and changes that arrive
-  before the turn is played.
-- Two equal and opposite tugs on one line add exactly nothing to that effort, whatever the others do,
-  and the same effort always moves the ship the same way.
-- Every working tug adds both a force and a turning moment to that effort. The effort acts on her once
-  a turn, and any moment changes her swing, in its own direction. That a force changes her slide, and
-  how far she then moves, are only tested.
-- **Water.** An order or a change is only accepted if its tug's rectangle is clear of every pier, and
-  no other is ever played. At every spot and heading, that rectangle is 16 m by 8 and lies against the
-  hull, rounded to the millimeter. Two rectangles that count as clear share no point. Turning a heading
-  into a direction, where the piers are, and that open water isn't refused, are only tested.
+The proofs are about one ship's game: what each command does to it, and who is to be told what.
+Reading a line, passing it to the right ship, noticing a dropped connection and delivering the messages
+are only tested. So are the words and charts in those messages, such as which captain is named beside
+an order. The proofs also say nothing of a command that panics, as on an overflow.
+
+- **Sequence.** Swapping two captains' orders or changes, before the turn is played, leaves the game
+  exactly the same. The tugs' combined effort doesn't depend on who gave which order, and the same
+  effort always moves the ship the same way.
+- **Canceling.** Two equal and opposite tugs on one line add exactly nothing to that effort, whatever
+  the others do.
+- **Slide and swing.** Every working tug adds both a sliding and a turning force to that effort. The
+  effort acts on her once a turn, and any turning force changes her swing in that direction. How strong
+  each order is and which way it acts, the change in her slide, and how far she moves are only tested.
+- **Water.** An order is only accepted or played if its tug's patch of water touches no pier. At every
+  spot and heading, that patch is 16 m by 8 and lies against the hull, to the millimeter. That the hull
+  points along her heading, that the piers are where the chart shows them, and that open water isn't
+  refused are only tested.
 - **Orders.** Given water, a plain order is accepted just when its sender has sealed none in this turn,
   and a change just when they have. Either goes in its sender's seat and no other. A change is answered
-  to its sender alone, and never plays the turn. The turn is played just when someone's there and no
-  captain who's there is awaited. The sealed orders are the ones that move the ship, and the ones that
-  everyone's report is made from. The report's wording is only tested.
+  to its sender alone, and never plays the turn. The turn is played just when someone's there and
+  everyone who's there has sealed an order. The sealed orders are the ones that move the ship, and the
+  ones that everyone's report is made from.
 - **Secrecy.** Until the turn is played, the others are told the same whichever order you sealed, and
   whether or not you changed it, through any run of commands, leaving and rejoining. That covers
-  their plots, anyone's `show`, the lookout and refusals too, but not timing. That nothing else in the
-  server gives it away, and that only you hear of your own refused order or see your key, are only
-  tested.
+  their plots, anyone's `show`, the lookout and refusals too, but not timing. That only you hear of your
+  own refused order, or see your key, is only tested.
 - **Plots.** A plot follows its plan for six turns, or until the game would end. Each of its orders has
   water, and each turn has just the motion, scrapes and outcome that playing those orders gives. The
-  tugs' effort is the same whichever captains give them, with the rest resting. That the scrapes are then
-  the same too, and a plot's words and marks, are only tested. A bare `plot` is always answered in a game
-  that isn't blind, and a plan with too many orders never is. That no other plan is refused unless it
-  lacks water is only tested.
+  motion is the same whichever captains give them. That the scrapes are too is only tested. A bare
+  `plot` is always answered in a game that isn't blind, and a plan with more orders in a turn than
+  there are tugs is always refused. That every other plan with water is answered is only tested.
 - **Your own order.** While you have an order sealed, your bare `plot` is just what you'd get by typing
   that order as its plan. With none sealed, all rest. Nothing is added to a typed plan or to a `show`.
 - **Who sees a plot.** `plot` is answered to its sender alone. `show` is accepted only from the radio's
   holder, who can show any plan that they could plot, and everyone who's there is sent it. Neither
-  changes any crew, game or sealed order.
+  changes any game or sealed order, on any ship.
 - **Blind games.** A game is blind just if it was started so, and stays so until it ends. Its plots and
   shows are all refused. That it has no lookout is only tested.
-- **Seats.** Three to five captains can start a game, and no other number. Captains and seats match one to
-  one, and each seat keeps its name and key until the game ends. Leaving takes out that captain alone.
-  Rejoining gets a seat just with a captain's key, and it's that captain's seat.
+- **Seats.** Three to five captains can start a game, and no other number. Each has one seat, which
+  keeps its name and key until the game ends. Leaving takes out that captain alone. `rejoin` gets you
+  the seat that has your key, and no other. That no two captains share a key, and that nobody can guess
+  one, isn't proved: each is 128 random bits.
 - **Kept games.** When the last captain leaves, no turn is played. The ship, scrapes, tide, radio and
-  keys are as they were, and no order stays sealed.
-- **Kept endings.** A crew keeps the ending that it last sent, with just that game's keys. Looking it up
-  succeeds just with one of those keys, within 10 minutes of the end. That `rejoin` then sends it, and
-  that nothing else does, are only tested.
+  keys are as they were, and no order stays sealed. How long the server then keeps a deserted ship, with
+  her game or her ending, is only tested.
+- **Kept endings.** The ending that's kept is the one that the crew was last sent. Each key of that game
+  unlocks it for 10 minutes after the end, and no other key does. That `rejoin` then sends it, and that
+  nothing else does, are only tested.
 - **The radio.** During a game, only its holder's `say` is accepted. It moves only when a turn is
   played, and then to the next captain who's there. Whoever else comes and goes, a captain who stays
   has it within as many turns as there are seats.
-- **Scrapes.** Whenever a pier stops a step of her motion, that's a blow. Every blow is in a scrape, with
-  its pier, its turn and that turn's orders, and no scrape is made up or lost. The ending that's
-  addressed to every captain who's there describes each scrape, in order. Where on the hull and how
-  hard a blow was, and the words for it, are only tested.
-- A command from a connection that's being closed changes nothing.
-
-Apart from that last rule, and that plots change nothing, the proofs stop at a crew, which returns messages that are each addressed
-to a connection. Reading a line, passing it to the right crew, noticing a dropped connection and
-delivering those messages are only tested. The proofs also say nothing of a call that panics, as on
-an overflow.
+- **Scrapes.** Every touch of a pier is recorded in a scrape, with its pier, its turn and that turn's
+  orders, and no scrape is made up or lost. Everyone who's there at the end gets an account that has
+  each scrape, in order. Where on the hull she was hit, how hard, the damage, and that the account
+  lists each scrape under the right turn and orders are only tested.
+- **Closed connections.** Once the server has decided to close a connection, its commands change
+  nothing.
 
 ## What's checked as it runs
 
