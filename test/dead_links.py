@@ -14,6 +14,7 @@ import time
 from concurrent.futures import ThreadPoolExecutor
 
 SO_ATTACH_FILTER = 26
+SO_DETACH_FILTER = 27
 DROP_EVERY_PACKET = ctypes.create_string_buffer(struct.pack("HBBI", 0x06, 0, 0, 0))  # ret 0
 
 
@@ -48,6 +49,9 @@ class Captain:
         program = struct.pack("HP", 1, ctypes.addressof(DROP_EVERY_PACKET))
         self.socket.setsockopt(socket.SOL_SOCKET, SO_ATTACH_FILTER, program)
         return time.monotonic()
+
+    def mend_link(self):
+        self.socket.setsockopt(socket.SOL_SOCKET, SO_DETACH_FILTER, 0)
 
 
 def start_game(port, ship):
@@ -88,6 +92,36 @@ def silent_crew_hear_of_it(port, ship):
         assert captain.read_through("\n", died + 60) == "cy has left.\n"
 
 
+def talking_crew_hear_of_it(port, ship, line, pause):
+    ann, bob, cy = start_game(port, ship)
+    died = cy.cut_link()
+    while not ann.hears("cy has left.\n", min(time.monotonic() + pause, died + 60)):
+        assert time.monotonic() < died + 60, "cy is still there"
+        ann.type(line)
+        bob.read_through("[radio] ann")
+    bob.read_through("cy has left.\n", died + 60)
+
+
+def outage_drops_nobody(port, ship, quiet_before, orders_after, quiet_after):
+    """cy's link passes nothing for 10 seconds. `orders_after` counts from the start of that."""
+    ann, bob, cy = start_game(port, ship)
+    time.sleep(quiet_before)
+    died = cy.cut_link()
+    ann.hears("\n", died + orders_after)
+    ann.type("rest")
+    bob.read_through("ann is ready.\n")
+    bob.type("rest")
+    assert not cy.hears("\n", died + 10), "the link wasn't cut"
+    cy.mend_link()
+    assert cy.read_through("bob is ready.\n", died + 60) == "ann is ready.\nbob is ready.\n"
+
+    time.sleep(quiet_after)
+    for captain in [ann, bob, cy]:
+        captain.type("chart")
+        told = captain.read_through("Waiting for cy.\n")
+        assert "=== Turn 1 ===" in told and "has left" not in told
+
+
 def run(cases):
     """A case is a function and its last arguments. Each gets a ship of its own."""
     if sys.platform != "linux":
@@ -118,4 +152,17 @@ def run(cases):
 
 
 if __name__ == "__main__":
-    run([(silent_crew_hear_of_it,), (crew_go_on_without_him, 0), (crew_go_on_without_him, 20)])
+    run(
+        [(silent_crew_hear_of_it,)]
+        + [(crew_go_on_without_him, after) for after in range(60)]
+        + [
+            (talking_crew_hear_of_it, line, pause)
+            for line in ["say hello?", "show"]
+            for pause in [0.1, 3, 12, 24]
+        ]
+        + [
+            (outage_drops_nobody, before, after, 20)
+            for before in [0, 2, 4, 4.9, 6, 8, 9.9, 14.9]
+            for after in [0, 1, 3.5, 7, 9.9]
+        ]
+    )
