@@ -2,7 +2,8 @@
 
 ## Open questions
 
-None.
+- Is a captain who stops partway through a line "just thinking"? We take it that they aren't, since a
+  line-by-line client sends nothing until the line is whole. So they're still closed after 10 minutes.
 
 ## Rules that must always hold
 
@@ -24,6 +25,7 @@ None.
     it away to anyone else.
 14. Only the radio's holder can put a plot in front of the others.
 15. Once I've sealed, my bare `plot` is just what I'd get by typing my order as its plan.
+16. A dead link never holds up my crew for more than a minute, and I'm never dropped just for thinking.
 
 ## Other rules that a player would notice
 
@@ -90,4 +92,5 @@ None.
   bytes, with no control characters. A longer one is refused once, when it ends, and none of it is
   obeyed. Notices keep coming while a line is unfinished.
 - A connection is closed if it's silent for 10 minutes before joining or partway through a line, or if
-  it falls more than 64 KB behind in reading.
+  it falls more than 64 KB behind in reading. A client that has left so much unread that its system
+  takes no more for 25 seconds counts as a dead link.

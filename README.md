@@ -75,7 +75,10 @@ If she'd scrape anything in the next six turns with all resting, each turn's cha
 
 For a game with no plots and no lookout, begin it with `start blind`, or `start mole blind` and so on.
 
-Nobody waits for a captain who's cut off: their tug rests, unless they'd sealed an order. If your whole
+If your link dies without closing, as when Wi-Fi is lost, you count as having left within 60 seconds. An
+outage of 10 seconds or less drops nobody, and nor does thinking, however long it takes.
+
+Nobody waits for a captain who has left: their tug rests, unless they'd sealed an order. If your whole
 crew is cut off, you have 10 minutes to `rejoin`, and the unfinished turn starts afresh. But if those
 who hadn't sealed all dropped before someone who had, that turn has already been played.
 If you miss the end of a game, `rejoin` within 10 minutes gets you its final chart and account.
@@ -163,6 +166,8 @@ an order. The proofs also say nothing of a command that panics, as on an overflo
 - Bounces, including that piers neither hold nor fling her, with generated voyages.
 - Whether she's berthed, holed or out of tide, and that an autopilot's three tugs can win each harbor
   without a scratch.
+- Dead links and outages, on the built server, by test/dead_links.py and slow/thinking.py. The two
+  times rest on the server's system keeping TCP's timers, and have only been tested on Linux's loopback.
 - The chart, the commands, captains who act at once, split lines, slow readers and shutdown. A script
   plays 60 five-captain games at once on the built server.
 

@@ -1,6 +1,7 @@
 // Handles one connection: it runs each line that comes in, and sends what's put in its outbox.
 import net
 import shared_state
+import sockets { OptionValue, SocketOption }
 import tasks
 import server/listener
 import ./command
@@ -18,6 +19,26 @@ pub const options: listener.Options = listener.Options {
   limits: tasks.Limits { cpu: :per_slice(10s), memory: 4 << 20 },
 }
 
+// A link is dead once the client's system hasn't acknowledged anything for 25 seconds. It answers
+// keepalive probes by itself, so players neither see them nor have to type.
+//
+// Sending to a dead link restarts that wait once, so twice it has to be under a minute. TCP doubles
+// its pause before each retry, so it also has to be over twice the 10-second outage that we allow.
+const dead_link_options: List<(SocketOption, OptionValue)> = [
+  (:keepalive_idle, :time(5s)),
+  (:keepalive_interval, :time(2s)),
+  (:keepalive_probes, :number(10)),
+  (:user_timeout, :time(25s)),  // There are no probes while anything that was sent is outstanding.
+]
+
+fn watch_for_dead_link(socket: net.Conn) {
+  for (option, value) in dead_link_options {
+    if Sockets.set_option(socket, option, value) is :failed(reason) {
+      Log.line("can't set {option} ({reason}), so a dead link may go unnoticed for minutes")
+    }
+  }
+}
+
 // However the connection ends, even in a panic, its Session is dropped, and that runs the cleanup.
 unique type Session { id: ClientId } cleanup disconnect(id)
 
@@ -26,6 +47,7 @@ fn disconnect(id: ClientId) {
 }
 
 pub fn handle_connection(edit connection: listener.Connection) {
+  watch_for_dead_link(connection.socket)
   session = Session { id: shared_state.change(Shared, (state, _) => state.connect()) }
   var is_overlong = false  // The start of the line that's arriving has been dropped.
   loop {
@@ -33,7 +55,7 @@ pub fn handle_connection(edit connection: listener.Connection) {
     connection.send(outbox.text)
     if outbox.is_last { return }
 
-    // A captain may wait long for the others. TCP keepalive drops a dead one.
+    // A captain may wait long for the others, or think for as long as they like.
     if shared_state.read(Shared, state => state.is_aboard(session.id)) {
       connection.idle_timeout = forever
     }
