@@ -1,4 +1,5 @@
 import ./tug { Order }
+import ./voyage { near_berth }
 
 test "the opening chart" {
   expect draw(Voyage(:quay)) == """
@@ -68,4 +69,27 @@ test "a mark covers water, berth, hull or an earlier mark, but never a letter" {
   plain = picture(:quay, hull)
   changed = List.filled_by(plain.size, at => at).filter(at => marked[at] != plain[at])
   expect changed.map(at => "{Char(plain[at])}{Char(marked[at])}") == ["o2", ".4", " +"]
+}
+
+// The lines under the chart that begin with "She".
+fn remarks(voyage: Voyage) -> List<Text> {
+  figures(voyage).lines().filter(line => line.starts_with("She")).map(line => "{line}")
+}
+
+test "the figures say how far she overhangs each edge of the berth" {
+  north = "She overhangs the berth by 2.0 m to the north."
+  expect remarks(near_berth(:quay, meters(0, 8), 90)) == [north]
+  expect draw(near_berth(:quay, meters(-13, 8), 90))
+    .ends_with("at G H I J.\n{north}\nShe overhangs the berth by 1.0 m to the west.\n")
+  expect remarks(near_berth(:quay, Vector { y: 6010 }, 90))
+    == ["She overhangs the berth by 0.1 m to the north."]
+  expect remarks(near_berth(:quay, meters(0, 4), 85))
+    == ["She overhangs the berth by 1.5 m to the north."]
+}
+
+test "they give no overhang if her middle is outside the berth, or the game is over" {
+  expect remarks(near_berth(:quay, meters(0, 17), 90)) == []
+  berthed = near_berth(:quay, meters(0, 5), 90)
+  expect berthed.outcome() == :berthed and remarks(berthed) == []
+  expect remarks(near_berth(:quay, meters(0, 8), 90, turns_played: 60)) == []
 }

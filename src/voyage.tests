@@ -8,6 +8,12 @@ fn voyage_at(x: Int, y: Int, degrees: Int, velocity: Vector = Vector {}, spin: I
   }
 }
 
+// She's at rest. `offset` is from the berth's middle to hers, and `heading` is by the compass.
+pub fn near_berth(harbor: Harbor, offset: Vector, heading: Int, turns_played: Int = 0) -> Voyage {
+  position = harbor.berth().center.plus(offset)
+  Voyage { harbor, ship: Ship { position, heading: from_degrees(90 - heading) }, turns_played }
+}
+
 test "she's berthed only when all of her is in the berth, and nearly still" {
   expect voyage_at(236, 24, each(0, 180), Vector { x: 999 }).outcome() == :berthed
   expect voyage_at(236, 24, 0, Vector { x: 800, y: 600 }).outcome() is none
