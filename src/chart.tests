@@ -93,3 +93,55 @@ test "they give no overhang if her middle is outside the berth, or the game is o
   expect berthed.outcome() == :berthed and remarks(berthed) == []
   expect remarks(near_berth(:quay, meters(0, 8), 90, turns_played: 60)) == []
 }
+
+// A plain model of how far she's over each edge, in millimeters. It doesn't use her corners.
+fn model_overhangs(harbor: Harbor, offset: Vector, heading: Int) -> List<(Text, F64)> {
+  (half_across, half_up) = if harbor is :dock { (20_000.0, 48_000.0) } else { (52_000.0, 16_000.0) }
+  (sin, cos) = (F64(heading).to_radians().sin().abs(), F64(heading).to_radians().cos().abs())
+  across = 40_000.0 * sin + 10_000.0 * cos - half_across
+  up = 40_000.0 * cos + 10_000.0 * sin - half_up
+  (x, y) = (F64(offset.x), F64(offset.y))
+  [("north", up + y), ("east", across + x), ("south", up - y), ("west", across - x)]
+}
+
+fn expect_overhangs_are_explained(harbor: Harbor, offset: Vector, heading: Int) {
+  voyage = near_berth(harbor, offset, heading)
+  var lines = remarks(voyage)
+  if not harbor.berth().contains(voyage.ship.position) {
+    expect lines == []
+    return
+  }
+
+  // She's still, so either she's berthed or the crew are told why not.
+  expect lines.is_empty() == (voyage.outcome() == :berthed)
+
+  // Her corners are rounded, by less than 2 mm.
+  for (edge, exact) in model_overhangs(harbor, offset, heading) {
+    if lines.first() is some(line) and line.strip_suffix(" m to the {edge}.") is some(start) {
+      shown = start.trim_prefix("She overhangs the berth by ").to_float() else panic("no distance")
+      expect shown > 0.0 and exact - 2.0 < shown * 1000.0 < exact + 102.0
+      _ = lines.remove(0)
+    } else {
+      expect exact < 2.0
+    }
+  }
+
+  expect lines == []
+}
+
+test "all over each berth, the overhangs are the model's, in order" {
+  harbor = each(Harbor.all)
+  for x in -54_000..54_000 by 2_731 {
+    for y in -50_000..50_000 by 1_913 {
+      for heading in [x + y, (x + y) * 90 + y % 7] {
+        expect_overhangs_are_explained(harbor, Vector { x, y }, heading.floor_mod(360))
+      }
+    }
+  }
+}
+
+test "a millimeter's overhang is explained, and so is one with her middle on the edge" {
+  edge = each(meters(0, 6), meters(12, 0), meters(-12, 0), meters(0, 16), meters(52, 0))
+  nudge = each(-1..=1)
+  expect_overhangs_are_explained(:quay, edge.plus(Vector { x: nudge, y: nudge }), each(90, 270))
+}

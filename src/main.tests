@@ -898,3 +898,22 @@ test "a blind game has no plots and no lookout, even once it's deserted" with sc
     expect send("ann", "plot\n").starts_with("=== Plot from turn 1 ===\n")
   })
 }
+
+test "an overhang is on a turn's chart, blind or not, and on a plot's" with scenarios {
+  turns = pilot.plan(:quay)
+  is_blind = each(false, true)
+  with_server(() => {
+    gather("hesper", ["ann", "bob", "cy"])
+    _ = send("ann", if is_blind { "start blind\n" } else { "start\n" })
+    var charts = "", plots = ""
+    typed = turns.map(orders => orders.map(order => order.words()).join(", "))
+    for at, orders in turns {
+      plots += send("ann", "plot {typed[at..].first_items(6).join(" then ")}\n")
+      for seat in 0..2 { _ = send(trio[seat], "{orders[seat].words()}\n") }
+      charts += send("cy", "{orders[2].words()}\n")
+    }
+
+    expect charts.contains("\nShe overhangs the berth by ")
+    expect plots.contains(" m to the north.\nThis is only a plot.") == not is_blind
+  })
+}

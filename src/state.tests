@@ -682,7 +682,7 @@ fn Party.play_out(edit self, first_turn: Int, turns: [List<Job>]) -> Text {
     }
   }
 
-  starts = ["#", "Slide ", "Swing ", "Berth ", "Damage ", "No water", "She's in the berth"]
+  starts = ["#", "Slide ", "Swing ", "Berth ", "Damage ", "No water", "She's in", "She overhangs"]
   for line in told.lines() {
     if starts.any(start => line.starts_with(start)) { expected.add("{line}\n") }
   }
