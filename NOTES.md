@@ -50,6 +50,8 @@
   goes with the square of the speed, and is less if she can swing away. At 10 m/turn, a hit in line
   with her middle holes her, and one bow-on to a wall does 84%. Being holed outranks being berthed in
   the same turn.
+- Overhangs are given in the order north, east, south, west, each to her farthest corner and rounded up
+  to a tenth. Plots' charts and blind games have them too, but not a chart on which the game is over.
 - A plot covers six turns, beginning with the current one, and stops early where the game would end.
   Any captain may plot, sealed or not, as often as they like. Tugs that the plan leaves out rest, and
   all rest once it runs out.

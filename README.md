@@ -57,6 +57,11 @@ The turn is played when every order is in. You win by ending a turn with the who
 sliding less than 1 m and swinging less than 1 degree a turn. You lose at 100% damage, or when the tide
 runs out after 60 turns. Either way, you get an account of each scrape. NOTES.md has the finer rules.
 
+The chart is too coarse to show a small overhang. So while her middle is in the berth but some of her
+hull isn't, it has a line for each edge that she's over:
+
+    She overhangs the berth by 2.0 m to the north.
+
 A plain order always counts for the turn in which it arrives, even if you haven't yet seen that
 turn's chart. So use `change` for second thoughts: if it comes too late, it's refused.
 
@@ -143,6 +148,8 @@ an order. The proofs also say nothing of a command that panics, as on an overflo
   orders, and no scrape is made up or lost. Everyone who's there at the end gets an account that has
   each scrape, in order. Where on the hull she was hit, how hard, the damage, and that the account
   lists each scrape under the right turn and orders are only tested.
+- **Overhangs.** She's wholly in the berth just when she overhangs none of its edges. Which edges the
+  chart names, and the distances that it gives, are only tested, against a plain model.
 - **Closed connections.** Once the server has decided to close a connection, its commands change
   nothing.
 

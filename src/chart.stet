@@ -3,7 +3,7 @@ import ./geometry { Rect, Vector, from_degrees, meter, meters, nearest, to_degre
 import ./harbor { Harbor, tug_position }
 import ./ship { Ship }
 import ./tug { Spot }
-import ./voyage { Voyage, turns_of_tide }
+import ./voyage { Edge, Voyage, turns_of_tide }
 
 // In meters. A character is about twice as tall as it's wide.
 const cell_width = 4
@@ -80,8 +80,26 @@ fn figures(voyage: Voyage) -> Text {
     text.add("No water for a tug at {dry_spots.map(spot => spot.letter()).join(" ")}.\n")
   }
 
-  if voyage.is_in_berth() and voyage.outcome() is none {
-    text.add("She's in the berth. Get her slide and swing under 1.0 to make her fast.\n")
+  if berth.contains(ship.position) and voyage.outcome() is none {
+    text.add(why_not_berthed(voyage))
+  }
+
+  text
+}
+
+fn why_not_berthed(voyage: Voyage) -> Text {
+  if voyage.is_in_berth() {
+    return "She's in the berth. Get her slide and swing under 1.0 to make her fast.\n"
+  }
+
+  var text = ""
+  for edge in Edge.all {
+    overhang = voyage.overhang(edge)
+    if overhang > 0 {
+      text.add(
+        "She overhangs the berth by {tenths(overhang.round_up(100))} m to the {edge.name}.\n"
+      )
+    }
   }
 
   text

@@ -27,6 +27,8 @@ pub fn Scrape.damage(self) -> Int { @energy / (meter * meter) }
 
 pub type Outcome = berthed | holed | out_of_tide
 
+pub type Edge = north | east | south | west
+
 pub type Voyage {
   pub readonly harbor: Harbor,
   pub readonly ship: Ship,
@@ -133,6 +135,33 @@ pub fn Voyage.damage(self) -> Int { @scrapes.sum(scrape => scrape.damage()) }
 
 pub fn Voyage.is_in_berth(self) -> Bool {
   @ship.hull().corners().all(corner => @harbor.berth().contains(corner))
+}
+
+// How far her farthest corner is beyond that edge of the berth. It's negative if she's short of it.
+pub fn Voyage.overhang(self, edge: Edge) -> Int {
+  berth = @harbor.berth()
+  distances = @ship.hull().corners().map(corner => {
+    offset = corner.minus(berth.center)
+    match edge {
+      :north => offset.y - berth.half_width
+      :east => offset.x - berth.half_length
+      :south => -offset.y - berth.half_width
+      :west => -offset.x - berth.half_length
+    }
+  })
+
+  distances.max() else panic("she has no corners")
+}
+
+// If she isn't wholly in the berth, there's an overhang to explain it, and otherwise there's none.
+pub proof fn overhangs_agree_with_the_berth(voyage: Voyage) {
+  claim if voyage.is_in_berth() returns is_in_berth
+      and voyage.overhang(:north) returns north
+      and voyage.overhang(:east) returns east
+      and voyage.overhang(:south) returns south
+      and voyage.overhang(:west) returns west {
+    is_in_berth == (north <= 0 and east <= 0 and south <= 0 and west <= 0)
+  }
 }
 
 // Returns none while the voyage goes on.
