@@ -484,6 +484,7 @@ test "captains who come back at once are all awaited, and a stranger is kept out
 }
 
 const go_aboard: Str = "To go aboard again, type: join SHIP NAME\n"
+const last_game: Str = "That was your last game. A new one is under way.\n"
 
 // From the final chart through the account.
 fn ending_in(text: Str) -> Text {
@@ -519,7 +520,7 @@ test "a captain who was cut off at the end can get the ending for 10 minutes" wi
   })
 }
 
-test "a captain with a place gets the ending too, unless a new game is under way" with scenarios {
+test "a captain with a place gets the ending too, even if a new game is under way" with scenarios {
   with_server(() => {
     rejoins = start_game_with_keys()
     close("cy")
@@ -531,11 +532,41 @@ test "a captain with a place gets the ending too, unless a new game is under way
 
     _ = send("ann-2", "start\n")
     told = send("ann-3", rejoins[0])
-    expect told.contains("=== Turn 1 ===") and not told.contains("=== The end ===")
+    expect told.starts_with("{help.greeting}ann is back.\n{ending}{last_game}\n=== Turn 1 ===\n")
     _ = receive("bob")
     expect send("cy", rejoins[2]) == "{help.greeting}{ending}{go_aboard}"
     expect send("cy", "rest\n") == "No: join a ship first: join SHIP NAME\n"
     expect receive("bob") == ""
+  })
+}
+
+test "a captain whose dead link was given a seat in the next game still gets the ending"
+    with scenarios {
+  with_server(() => {
+    rejoin = start_game_with_keys()[2]
+    for _ in 0..9 {
+      for seat, order in ["push k 3\n", "push l 3\n", "rest\n"] { _ = send(trio[seat], order) }
+    }
+
+    ending = ending_in(receive("ann"))
+    expect ending.contains("She's holed, and settles on the harbor floor after 9 turns.\n")
+    expect ending.ends_with(
+      "Her port bow smashed into the east wall at 31.3 m/turn: 914% damage.\n"
+    )
+    newcomer = join_with_key("di")
+    _ = send("ann", "start\n")
+    for name in ["bob", "di"] { _ = receive(name) }
+    chart = send("ann", "chart\n")
+    expect chart.starts_with("\n=== Turn 1 ===\n")
+
+    for name in ["cy-2", "cy-3"] {
+      expect send(name, rejoin) == "{help.greeting}cy is back.\n{ending}{last_game}{chart}"
+      for other in ["ann", "bob", "di"] { expect receive(other) == "cy is back.\n" }
+    }
+
+    expect send("di-2", newcomer) == "{help.greeting}di is back.\n{chart}"
+    wait(11m)
+    expect send("cy-4", rejoin) == "{help.greeting}cy is back.\n{chart}"
   })
 }
 
