@@ -123,6 +123,11 @@ pub fn Crew.rejoin(
       }
   }
 
+  // A key that unlocks the kept ending is sent it, whatever has happened since.
+  claim if succeeds and (old self).ending_for(key, now) is some(text) {
+    result.0.has(Notice { to: client, text })
+  }
+
   seat = @captains.find_where(captain => sha256.constant_time_eq(captain.key, key))
     else fail Refusal.wrong_key
   replaced: ClientId? = if @is_present(seat) { @captains[seat].client } else { none }

@@ -500,10 +500,15 @@ fn Model.welcome(self, player: Player) -> Text {
     return "{@ending}To go aboard again, type: join SHIP NAME\n"
   }
 
-  voyage = @voyage else return "p{player} is back.\n{if has_ending { @ending } else { "" }}"
+  var text = "p{player} is back.\n{if has_ending { @ending } else { "" }}"
+  voyage = @voyage else return text
+  if has_ending {
+    text.add("That was your last game. A new one is under way.\n")
+  }
+
   var back = copy self
   back.is_here[player] = true
-  "p{player} is back.\n\n=== Turn {voyage.turns_played + 1} ===\n{back.view(player)}"
+  "{text}\n=== Turn {voyage.turns_played + 1} ===\n{back.view(player)}"
 }
 
 // What a new connection would be told if it rejoined with this key.
@@ -565,6 +570,16 @@ test "they agree on who gets an ending, whoever missed it and whatever follows" 
   drops = absent.first_items(2).map(player => Step.drop(player))
   steps = drops + wreck + between.first_items(8) + wreck + after.first_items(8)
   _ = expect_model_agrees(:quay, size, steps + [:wait(5), :all_drop, :wait(4), :wait(1)])
+}
+
+test "they agree on who gets an ending once the next game has started" (
+  size: CrewSize,
+  between: List<Step>,
+  after: List<Step>,
+) {
+  wreck = List.filled(14, Step.all_order(:work(:push, :k, 3)))
+  steps = wreck + between.first_items(4) + [:start(0, :quay)] + after.first_items(8)
+  _ = expect_model_agrees(:quay, size, steps + [:wait(9), :wait(1)])
 }
 
 test "they agree in a blind game, through a blip and into the next game" (
