@@ -4,6 +4,8 @@
 
 - Is a captain who stops partway through a line "just thinking"? We take it that they aren't, since a
   line-by-line client sends nothing until the line is whole. So they're still closed after 10 minutes.
+- Does "every `rejoin`" get a kept ending even on a connection that has already joined a ship? We still
+  refuse that, as for any `rejoin`. The same key gets the ending on a new connection.
 
 ## Rules that must always hold
 
@@ -26,6 +28,8 @@
 14. Only the radio's holder can put a plot in front of the others.
 15. Once I've sealed, my bare `plot` is just what I'd get by typing my order as its plan.
 16. A dead link never holds up my crew for more than a minute, and I'm never dropped just for thinking.
+17. For 10 minutes after a game ends, its keys and no others get its ending, unless a later ending or
+    the limit of 1,000 ships has displaced it.
 
 ## Other rules that a player would notice
 
@@ -82,10 +86,11 @@
 - A game is kept for 10 minutes from each time that its last captain leaves, by dropping or by `quit`.
   Meanwhile it's still under way. Its sealed orders are discarded, so the first captain back is
   awaited. Drops are taken one at a time, so if those who are awaited go first, the turn is still played.
-- For 10 minutes after a game ends, `rejoin` with any of its keys gets its ending, from the final chart
-  through the account, without the advice to type `start`. A captain who still has a place aboard takes
-  it back first, and gets no ending if a new game is under way. One who hasn't gets it either way, is
-  told how to join, and isn't aboard, and nobody else is told.
+- For 10 minutes after a game ends, every `rejoin` with one of its keys gets its ending, seen or not,
+  from the final chart through the account, without the advice to type `start`. A captain who still has
+  a place aboard takes it back first, and the others hear only that. If a new game is under way, the
+  ending is followed by a line that says so, and then the current chart. One who has no place is told
+  how to join, and isn't aboard, and nobody else is told.
 - Only a ship's latest ending is kept, and it never stops anyone joining or starting.
 - At most 1,000 ships with nobody connected are kept, for a game or an ending, and the longest deserted
   is forgotten first. Fetching an ending doesn't count as being connected. The keys of whatever is

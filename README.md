@@ -86,7 +86,8 @@ outage of 10 seconds or less drops nobody, and nor does thinking, however long i
 Nobody waits for a captain who has left: their tug rests, unless they'd sealed an order. If your whole
 crew is cut off, you have 10 minutes to `rejoin`, and the unfinished turn starts afresh. But if those
 who hadn't sealed all dropped before someone who had, that turn has already been played.
-If you miss the end of a game, `rejoin` within 10 minutes gets you its final chart and account.
+If you miss the end of a game, `rejoin` within 10 minutes gets you its final chart and account, even if
+the next game has started.
 
 Captains are trusted friends. Nothing stops one from signalling by timing or by rejoining, or from
 sending a flood of talk or of shown plots that disconnects a crewmate.
@@ -139,8 +140,9 @@ an order. The proofs also say nothing of a command that panics, as on an overflo
   keys are as they were, and no order stays sealed. How long the server then keeps a deserted ship, with
   her game or her ending, is only tested.
 - **Kept endings.** The ending that's kept is the one that the crew was last sent. Each key of that game
-  unlocks it for 10 minutes after the end, and no other key does. That `rejoin` then sends it, and that
-  nothing else does, are only tested.
+  unlocks it for 10 minutes after the end, and no other key does. A captain who takes back their place
+  with such a key is sent it, even in a new game. That one who has no place is too, and that nobody else
+  is, are only tested.
 - **The radio.** During a game, only its holder's `say` is accepted. It moves only when a turn is
   played, and then to the next captain who's there. Whoever else comes and goes, a captain who stays
   has it within as many turns as there are seats.

@@ -135,12 +135,14 @@ pub fn Crew.rejoin(
   if edit @game is some(game) { game.mark_back(seat) }
 
   var notices = @tell_all("{@captains[seat].name} is back.\n")
-  if @game is not none {
-    notices += @show_chart(client)
-  } else if @ending_for(key, now) is some(text) {
+  if @ending_for(key, now) is some(text) {
     notices.push(Notice { to: client, text })
+    if @game is not none {
+      notices.push(Notice { to: client, text: report.new_game_under_way })
+    }
   }
 
+  if @game is not none { notices += @show_chart(client) }
   (notices, replaced)
 }
 

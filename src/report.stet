@@ -8,6 +8,8 @@ import ./voyage { Outcome, Scrape, Voyage }
 pub const how_to_play_again: Str =
   "Type start to play again, and name a harbor if you like: quay, mole or dock.\n"
 
+pub const new_game_under_way: Str = "That was your last game. A new one is under way.\n"
+
 pub fn turn_opening(game: Game, names: [Text]) -> Text {
   awaited = game.awaited_seats().map(seat => names[seat])
   title = "\n=== Turn {game.voyage.turns_played + 1} ===\n"
