@@ -501,6 +501,15 @@ fn wreck() -> Text {
   }
 }
 
+// The same at the quay, while cy is there and rests.
+fn wreck_with_cy() -> Text {
+  for _ in 0..9 {
+    for seat, order in ["push k 3\n", "push l 3\n", "rest\n"] { _ = send(trio[seat], order) }
+  }
+
+  ending_in(receive("ann"))
+}
+
 test "a captain who was cut off at the end can get the ending for 10 minutes" with scenarios {
   with_server(() => {
     rejoin = start_game_with_keys()[2]
@@ -544,11 +553,7 @@ test "a captain whose dead link was given a seat in the next game still gets the
     with scenarios {
   with_server(() => {
     rejoin = start_game_with_keys()[2]
-    for _ in 0..9 {
-      for seat, order in ["push k 3\n", "push l 3\n", "rest\n"] { _ = send(trio[seat], order) }
-    }
-
-    ending = ending_in(receive("ann"))
+    ending = wreck_with_cy()
     expect ending.contains("She's holed, and settles on the harbor floor after 9 turns.\n")
     expect ending.ends_with(
       "Her port bow smashed into the east wall at 31.3 m/turn: 914% damage.\n"
@@ -581,6 +586,70 @@ test "only a ship's latest ending is kept" with scenarios {
     ending = wreck()
     expect send("cy", first_key) == "{help.greeting}{no_seat}"
     expect send("cy", second_key) == "{ending}{go_aboard}"
+  })
+}
+
+test "a game that all its captains quit is forgotten at once" with scenarios {
+  with_server(() => {
+    rejoins = start_game_with_keys()
+    for name in trio {
+      expect send(name, "quit\n").ends_with("Fair winds.\n")
+      close(name)
+    }
+
+    expect send("ann", rejoins[0]) == "{help.greeting}{no_seat}"
+    gather("hesper", ["ann", "bob", "cy"])
+    expect send("ann", "start\n").ends_with("ann has the radio. Waiting for ann, bob, cy.\n")
+  })
+}
+
+test "a game is kept for a captain who dropped, even if he once quit it" with scenarios {
+  with_server(() => {
+    rejoin = start_game_with_keys()[2]
+    if each(false, true) {
+      _ = send("cy", "quit\n")
+      close("cy")
+      expect send("cy", rejoin).contains("cy is back.\n")
+    }
+
+    close("cy")
+    for name in ["ann", "bob"] { _ = send(name, "quit\n") }
+    expect send("dee", "join hesper dee\n").ends_with("No: that ship is already under way.\n")
+    expect send("cy", rejoin).contains("cy is back.\n\n=== Turn 1 ===\n")
+  })
+}
+
+test "quitting a game doesn't lose the ending of the one before" with scenarios {
+  with_server(() => {
+    rejoin = start_game_with_keys()[2]
+    ending = wreck_with_cy()
+    _ = send("ann", "start\n")
+    for name in trio { _ = send(name, "quit\n") }
+    expect send("dee", "join hesper dee\n").ends_with("Captains: dee.\n")
+
+    wait(9m)
+    expect send("cy-2", rejoin) == "{help.greeting}{ending}{go_aboard}"
+    expect receive("dee") == ""
+    wait(1m)
+    expect send("cy-2", rejoin) == no_seat
+  })
+}
+
+test "a rejoin that races the last quits either keeps the game or finds it gone" with scenarios {
+  with_server(() => {
+    rejoin = start_game_with_keys()[2]
+    _ = send("cy", "quit\n")
+    close("cy")
+    lines = ["quit\n", "quit\n", rejoin]
+    replies = simulate(only: [], () => tasks.map_index(3, seat => send(trio[seat], lines[seat])))
+    told = replies[2] + receive("cy")
+    joined = send("dee", "join hesper dee\n")
+    if told.contains("cy is back.\n") {
+      expect send("cy", "chart\n").ends_with("Waiting for cy.\n")
+      expect joined.ends_with("No: that ship is already under way.\n")
+    } else {
+      expect told == "{help.greeting}{no_seat}" and joined.ends_with("Captains: dee.\n")
+    }
   })
 }
 
