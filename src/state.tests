@@ -17,6 +17,7 @@ type Step =
   | rejoin(Player)
   | reconnect(Player)  // Rejoins while the old connection is still open.
   | drop(Player)
+  | quit(Player)
   | all_drop
   | wait(Minutes)
   | start(Player, Harbor)
@@ -89,6 +90,10 @@ fn Party.act(edit self, step: Step) {
       @disconnect(stale)
     }
     :drop(player) => @drop(player)
+    :quit(player) => {
+      @run(player, :quit)
+      @drop(player)
+    }
     :all_drop => for player in 0..5 { @drop(player) }
     :wait(minutes) => @minutes += minutes
     :start(player, harbor) => @run(player, :start(harbor, false))
@@ -349,6 +354,14 @@ test "only the 1,000 ships that were deserted last are kept" {
   expect party.hear(:rejoin(0))[0].contains("=== Turn 1 ===")
 }
 
+test "a game that all have quit doesn't crowd out a kept one" {
+  var party = Party()
+  party.act(:quit(2))
+  party.desert_ships("early", 1000)
+  for player in 0..2 { party.act(:quit(player)) }
+  expect party.state.crews.has("early-0") and not party.state.crews.has("hesper")
+}
+
 fn Party.wreck(edit self) {
   while not @hear(:all_order(:work(:push, :k, 3))).any(text => text.contains("=== The end ===")) {}
 }
@@ -377,6 +390,7 @@ test "an ending that has lapsed doesn't crowd out a game that was deserted befor
 type Model {
   crew: List<Player> = [],  // in order of joining
   is_here: [Bool; 5] = [false; 5],
+  last_left_by_quit: [Bool; 5] = [false; 5],
   voyage: Voyage? = none,
   is_blind: Bool = false,
   minutes_deserted: Int = 0,
@@ -396,7 +410,10 @@ fn Model.act(edit self, step: Step) {
       @is_here[player] = true
     }
     :rejoin(player) | :reconnect(player) => @is_here[player] = @crew.has(player)
-    :drop(player) => @is_here[player] = false
+    :drop(player) | :quit(player) => if @is_here[player] {
+      @is_here[player] = false
+      @last_left_by_quit[player] = step is :quit(_)
+    }
     :all_drop => for player in 0..5 { @act(:drop(player)) }
     :wait(minutes) => {
       @minutes_deserted += minutes
@@ -433,7 +450,8 @@ fn Model.act(edit self, step: Step) {
     if @voyage is not none and @awaited().is_empty() { @play_turn() }
   } else {
     @orders.clear()
-    if @minutes_deserted >= 10 { @voyage = none }
+    have_all_quit = @crew.all(player => @last_left_by_quit[player])
+    if have_all_quit or @minutes_deserted >= 10 { @voyage = none }
   }
 
   if @voyage is none { @crew = @crew.filter(player => @is_here[player]) }
@@ -580,6 +598,39 @@ test "they agree on who gets an ending once the next game has started" (
   wreck = List.filled(14, Step.all_order(:work(:push, :k, 3)))
   steps = wreck + between.first_items(4) + [:start(0, :quay)] + after.first_items(8)
   _ = expect_model_agrees(:quay, size, steps + [:wait(9), :wait(1)])
+}
+
+test "they agree when everyone who's left quits, however the others went" (
+  size: CrewSize,
+  has_ending: Bool,
+  before: List<Step>,
+  after: List<Step>,
+) {
+  wreck = List.filled(if has_ending { 14 } else { 0 }, Step.all_order(:work(:push, :k, 3)))
+  quits = List.filled_by(5, player => Step.quit(player))
+  steps = wreck + [:start(0, :quay)] + before.first_items(6) + quits + after.first_items(4)
+  _ = expect_model_agrees(:quay, size, steps + [:join(4)])
+}
+
+// Generated runs seldom have a captain leave twice.
+test "only the way that each captain last left decides whether a game is kept" {
+  var party = Party(), have_all_quit = true
+  for player in 0..3 {
+    party.act(each(Step.quit(player), Step.drop(player)))
+    party.act(:rejoin(player))
+  }
+
+  for player in 0..3 {
+    step = each(Step.quit(player), Step.drop(player))
+    party.act(step)
+    if step is :drop(_) { have_all_quit = false }
+  }
+
+  expect party.state.crews.is_empty() == have_all_quit
+  expect party.state.deserted.is_empty() == have_all_quit
+  for player in 0..3 {
+    expect party.welcome(party.key_of(player)).contains("=== Turn 1 ===") == not have_all_quit
+  }
 }
 
 test "they agree in a blind game, through a blip and into the next game" (
