@@ -30,6 +30,7 @@
 16. A dead link never holds up my crew for more than a minute, and I'm never dropped just for thinking.
 17. For 10 minutes after a game ends, its keys and no others get its ending, unless a later ending or
     the limit of 1,000 ships has displaced it.
+18. My crewmates' quitting never loses me a game that I haven't quit.
 
 ## Other rules that a player would notice
 
@@ -83,7 +84,9 @@
   connection.
 - Once the server has decided to close a connection, nothing more that it sends is obeyed.
 - Nobody new can join during a game. Between games, anyone who knows a ship's name can.
-- A game is kept for 10 minutes from each time that its last captain leaves, by dropping or by `quit`.
+- When a game's last captain leaves, and every one of its captains last left by `quit`, it's forgotten
+  at once. Its seats are gone, it has no ending, and the name is free. An earlier ending is still kept.
+- Any other game is kept for 10 minutes from each time that its last captain leaves, even by `quit`.
   Meanwhile it's still under way. Its sealed orders are discarded, so the first captain back is
   awaited. Drops are taken one at a time, so if those who are awaited go first, the turn is still played.
 - For 10 minutes after a game ends, every `rejoin` with one of its keys gets its ending, seen or not,

@@ -89,6 +89,9 @@ who hadn't sealed all dropped before someone who had, that turn has already been
 If you miss the end of a game, `rejoin` within 10 minutes gets you its final chart and account, even if
 the next game has started.
 
+To give up a game, you all `quit`. It's then forgotten at once, with no ending, and the ship's name is
+free. If any of you last left in another way, it's kept for the 10 minutes.
+
 Captains are trusted friends. Nothing stops one from signalling by timing or by rejoining, or from
 sending a flood of talk or of shown plots that disconnects a crewmate.
 
@@ -133,12 +136,14 @@ an order. The proofs also say nothing of a command that panics, as on an overflo
 - **Blind games.** A game is blind just if it was started so, and stays so until it ends. Its plots and
   shows are all refused. That it has no lookout is only tested.
 - **Seats.** Three to five captains can start a game, and no other number. Each has one seat, which
-  keeps its name and key until the game ends. Leaving takes out that captain alone. `rejoin` gets you
-  the seat that has your key, and no other. That no two captains share a key, and that nobody can guess
-  one, isn't proved: each is 128 random bits.
-- **Kept games.** When the last captain leaves, no turn is played. The ship, scrapes, tide, radio and
-  keys are as they were, and no order stays sealed. How long the server then keeps a deserted ship, with
-  her game or her ending, is only tested.
+  keeps its name and key until the game ends or is forgotten. Leaving takes out that captain alone.
+  `rejoin` gets you the seat that has your key, and no other. That no two captains share a key, and that
+  nobody can guess one, isn't proved: each is 128 random bits.
+- **Kept games.** When the last captain leaves, no turn is played. If all are marked as having quit, the
+  game and its seats are forgotten, and any earlier ending stays. Otherwise the ship, scrapes, tide, radio
+  and keys are as they were, and no order stays sealed. Leaving marks that captain alone, and rejoining
+  clears their mark. That only `quit` counts as quitting, and how long the server keeps a deserted ship,
+  with her game or her ending, are only tested.
 - **Kept endings.** The ending that's kept is the one that the crew was last sent. Each key of that game
   unlocks it for 10 minutes after the end, and no other key does. A captain who takes back their place
   with such a key is sent it, even in a new game. That one who has no place is too, and that nobody else

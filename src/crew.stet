@@ -5,7 +5,7 @@ part crew_terms, secrecy
 import codec
 import sha256
 import ./command { Command, Name }
-import ./game { Game, max_captains, only_order_changes, only_presence_changes }
+import ./game { Departure, Game, max_captains, only_order_changes, only_presence_changes }
 import ./harbor { Harbor }
 import ./plot { Plan }
 import ./refusal { Refusal }
@@ -46,10 +46,12 @@ pub type Crew {
   claim every method {
     if old @game is some(before) and @game is some(after) { after.is_blind == before.is_blind }
   }
-  // The ending that's kept is the latest game's, and has just that game's keys.
+  // The ending that's kept is the latest game's, and has just that game's keys. A game that's
+  // forgotten with its seats has none.
   claim every method {
     if old @game is not none and @game is none {
-      @ending is some(ending) and ending.keys == (old @captains).map(captain => captain.key)
+      (@ending is some(ending) and ending.keys == (old @captains).map(captain => captain.key))
+        or (@captains.is_empty() and @ending == old @ending)
     } else {
       @ending == old @ending
     }
@@ -116,7 +118,7 @@ pub fn Crew.rejoin(
   claim if (old @captains).find_where(captain => captain.key == key) is some(own) {
     @captains == (old @captains).with_item_at(own, Captain { ..(old @captains)[own], client })
       and (if old @game is some(game) {
-        @game is some(changed) and only_presence_changes(game, changed, own, false)
+        @game is some(changed) and only_presence_changes(game, changed, own, :here)
       })
       and every seat in 0..@captains.size {
         @is_present(seat) == (seat == own or (old self).is_present(seat))
@@ -132,7 +134,7 @@ pub fn Crew.rejoin(
     else fail Refusal.wrong_key
   replaced: ClientId? = if @is_present(seat) { @captains[seat].client } else { none }
   @captains[seat].client = client
-  if edit @game is some(game) { game.mark_back(seat) }
+  if edit @game is some(game) { game.mark(seat, :here) }
 
   var notices = @tell_all("{@captains[seat].name} is back.\n")
   if @ending_for(key, now) is some(text) {
@@ -168,27 +170,45 @@ fn Crew.ending_for(self, key: Str, now: MonotonicTime) -> Text? {
   if has_key and is_recent(ending.at, now) { ending.text } else { none }
 }
 
-pub fn Crew.leave(edit self, client: ClientId, now: MonotonicTime) -> List<Notice> {
+pub fn Crew.leave(
+  edit self,
+  client: ClientId,
+  departure: Departure,
+  now: MonotonicTime,
+) -> List<Notice> {
   // This captain goes and the others stay, even if that ends the game.
   claim every captain: Captain {
     @is_here(captain) == ((old self).is_here(captain) and captain.client != client)
   }
 
   // Those who stay aren't kept waiting for this captain, and aren't played without.
-  claim if old @game is some(game) and not @is_deserted() {
-    if are_others_ready(game, (old self).seat_of(client)) {
+  claim if old @game is some(game) {
+    own = (old self).seat_of(client)
+    if not are_others_ready(game, own) {
+      not @is_deserted()
+        and @is_waiting(game.voyage, game.sealed_orders())
+        and result == @tell_all("{(old @captains)[own].name} has left.\n")
+    } else if not @is_deserted() {
       @has_played(game.voyage, game.sealed_orders(), (old self).names(), now, result)
-    } else {
-      @is_waiting(game.voyage, game.sealed_orders())
     }
   }
 
-  // She doesn't move with nobody there, and the game is left as if this turn had just begun.
-  claim if old @game is some(game) and @is_deserted() {
-    @captains == old @captains and @game is some(kept) and kept.is_start_of_turn(game)
+  // How this captain left is recorded, and it doesn't count for anyone else.
+  claim if old @game is some(game) and @game is some(changed) {
+    changed.presences() == game.presences().with_item_at((old self).seat_of(client), departure)
   }
 
-  claim if old @game is not none and @is_deserted() {
+  // A game is forgotten just when every one of its captains has quit. Otherwise she doesn't move
+  // with nobody there, and the game is left as if this turn had just begun.
+  claim if old @game is some(game) {
+    if departure is :quit and have_others_quit(game, (old self).seat_of(client)) {
+      @game is none and @captains.is_empty() and @ending == old @ending
+    } else if @is_deserted() {
+      @captains == old @captains and @game is some(kept) and kept.is_start_of_turn(game)
+    }
+  }
+
+  claim if @game is not none and @is_deserted() {
     every later: MonotonicTime {
       if later - now < 10m { not @has_lapsed(later) }
     }
@@ -201,7 +221,13 @@ pub fn Crew.leave(edit self, client: ClientId, now: MonotonicTime) -> List<Notic
     return @tell_all(news)
   }
 
-  game.mark_away(seat)
+  game.mark(seat, departure)
+  if game.have_all_quit() {
+    @game = none
+    @captains = []
+    return []
+  }
+
   if @is_deserted() {
     if edit @game is some(kept) { kept.restart_turn() }
     @game_deserted_at = now

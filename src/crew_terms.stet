@@ -29,6 +29,10 @@ spec fn are_others_ready(game: Game, seat: Int) -> Bool {
   every other in 0..game.seat_count() { other == seat or not game.is_awaited(other) }
 }
 
+spec fn have_others_quit(game: Game, seat: Int) -> Bool {
+  every other, presence in game.presences() { other == seat or presence is :quit }
+}
+
 // The turn hasn't been played, and these orders are sealed.
 spec fn Crew.is_waiting(self, voyage: Voyage, sealed: [Order?]) -> Bool {
   @game is some(game) and game.voyage == voyage and game.sealed_orders() == sealed

@@ -10,9 +10,14 @@ import ./voyage { Voyage }
 pub const min_captains = 3
 pub const max_captains = 5
 
-type Seat { sealed: Order? = none, is_away: Bool = false }
+// A captain is here, or else this says how they last left.
+pub type Presence = here | dropped | quit
+pub type Departure = Presence where it is not :here
 
-fn Seat.is_awaited(self) -> Bool { @sealed is none and not @is_away }
+type Seat { sealed: Order? = none, presence: Presence = :here }
+
+fn Seat.is_away(self) -> Bool { @presence is not :here }
+fn Seat.is_awaited(self) -> Bool { @sealed is none and not @is_away() }
 
 pub type Game {
   pub readonly voyage: Voyage,
@@ -35,7 +40,7 @@ pub fn Game.new(harbor: Harbor, captains: Size, is_blind: Bool = false) -> Game 
   claim if succeeds {
     result.is_blind == is_blind
       and result.seats.size == captains
-      and result.seats.all(seat => seat.sealed is none and not seat.is_away)
+      and result.seats.all(seat => seat.sealed is none and not seat.is_away())
   }
 
   if captains < min_captains { fail Refusal.too_few_captains }
@@ -44,6 +49,8 @@ pub fn Game.new(harbor: Harbor, captains: Size, is_blind: Bool = false) -> Game 
 }
 
 pub spec fn Game.seat_count(self) -> Int { @seats.size }
+
+pub spec fn Game.presences(self) -> [Presence] { @seats.map(seat => seat.presence) }
 
 // Only claims can call this, so it gives nothing away.
 pub spec fn Game.sealed_orders(self) -> [Order?] { @seats.map(seat => seat.sealed) }
@@ -56,17 +63,19 @@ pub spec fn Game.differs_only_in_orders(self, other: Game, secret: [Size]) -> Bo
     and @is_blind == other.is_blind
     and @seats.size == other.seats.size
     and every at, seat in @seats {
-      seat.is_away == other.seats[at].is_away
+      seat.presence == other.seats[at].presence
         and (seat.sealed is none) == (other.seats[at].sealed is none)
         and (secret.has(at) or seat.sealed == other.seats[at].sealed)
     }
 }
 
-pub fn Game.is_away(self, seat: Size) -> Bool { @seats[seat].is_away }
+pub fn Game.is_away(self, seat: Size) -> Bool { @seats[seat].is_away() }
 pub fn Game.has_sealed(self, seat: Size) -> Bool { @seats[seat].sealed is not none }
 pub fn Game.is_awaited(self, seat: Size) -> Bool { @seats[seat].is_awaited() }
 
-pub fn Game.present_seats(self) -> List<Size> { positions(@seats.map(seat => not seat.is_away)) }
+pub fn Game.have_all_quit(self) -> Bool { @seats.all(seat => seat.presence is :quit) }
+
+pub fn Game.present_seats(self) -> List<Size> { positions(@seats.map(seat => not seat.is_away())) }
 pub fn Game.awaited_seats(self) -> List<Size> { positions(@seats.map(seat => seat.is_awaited())) }
 
 fn positions(flags: [Bool]) -> List<Size> {
@@ -126,7 +135,7 @@ pub fn Game.change(edit self, seat: Size, order: Order) fails Refusal {
 // If nobody is awaited, plays the turn and returns each seat's order. A captain who's away, and
 // left no order, rests.
 pub fn Game.play_turn(edit self) -> List<Order>? {
-  claim (result is none) == (old @seats).any(seat => seat.sealed is none and not seat.is_away)
+  claim (result is none) == (old @seats).any(seat => seat.sealed is none and not seat.is_away())
   claim if result is none { self == old self }
   claim if result is some(orders) {
     orders == (old @seats).map(seat => seat.sealed else :rest)
@@ -146,17 +155,11 @@ pub fn Game.play_turn(edit self) -> List<Order>? {
   orders
 }
 
-// A sealed order stands. If this captain has the radio, it isn't passed on until the next turn.
-pub fn Game.mark_away(edit self, seat: Size) {
-  claim only_presence_changes(old self, self, seat, true)
+// A sealed order stands. If the radio's holder leaves, it isn't passed on until the next turn.
+pub fn Game.mark(edit self, seat: Size, presence: Presence) {
+  claim only_presence_changes(old self, self, seat, presence)
 
-  @seats[seat].is_away = true
-}
-
-pub fn Game.mark_back(edit self, seat: Size) {
-  claim only_presence_changes(old self, self, seat, false)
-
-  @seats[seat].is_away = false
+  @seats[seat].presence = presence
 }
 
 pub fn Game.restart_turn(edit self) {
@@ -175,11 +178,16 @@ pub spec fn only_order_changes(before: Game, after: Game, seat: Size, order: Ord
 }
 
 // Leaving or coming back doesn't touch the ship, the radio, any order or anyone else's seat.
-pub spec fn only_presence_changes(before: Game, after: Game, seat: Size, is_away: Bool) -> Bool {
+pub spec fn only_presence_changes(
+  before: Game,
+  after: Game,
+  seat: Size,
+  presence: Presence,
+) -> Bool {
   was = before.seats.get(seat) else return false
   after.voyage == before.voyage
     and after.radio == before.radio
-    and after.seats == before.seats.with_item_at(seat, Seat { ..was, is_away })
+    and after.seats == before.seats.with_item_at(seat, Seat { ..was, presence })
 }
 
 // It's the same turn as in `other`, with the same ship, scrapes and radio, and nothing is sealed.
@@ -198,8 +206,8 @@ spec fn radio_misses_nobody(before: Game, after: Game) -> Bool {
   after.seats.size == before.seats.size and every seat in 0..before.seats.size {
     was = before.wait_for_radio(seat)
     now = after.wait_for_radio(seat)
-    before.seats[seat].is_away
-      or after.seats[seat].is_away
+    before.seats[seat].is_away()
+      or after.seats[seat].is_away()
       or if after.voyage.turns_played == before.voyage.turns_played {
         now == was
       } else {
@@ -212,9 +220,9 @@ spec fn radio_misses_nobody(before: Game, after: Game) -> Bool {
 // `current` again if nobody else is.
 spec fn is_next_present(seats: [Seat], current: Int, next: Int) -> Bool {
   0 <= next < seats.size
-    and (next == current or not seats[next].is_away)
+    and (next == current or not seats[next].is_away())
     and every seat in 0..seats.size {
-      if is_between(current, seat, next) { seats[seat].is_away }
+      if is_between(current, seat, next) { seats[seat].is_away() }
     }
 }
 
@@ -228,7 +236,7 @@ fn next_present(seats: [Seat], current: Size) -> Size {
 
   for step in 1..seats.size {
     next = (current + step) % seats.size
-    if not seats[next].is_away { return next }
+    if not seats[next].is_away() { return next }
   }
 
   current

@@ -44,8 +44,8 @@ test "the radio goes round" {
 test "a captain who's away isn't waited for, and doesn't get the radio" {
   var game = Game(:quay, 4)
   game.seal(0, :work(:push, :a, 1))
-  game.mark_away(0)
-  game.mark_away(2)
+  game.mark(0, :dropped)
+  game.mark(2, :dropped)
   expect game.radio == 0
   game.seal(1, :rest)
   game.seal(3, :rest)
@@ -61,8 +61,8 @@ test "the next captain has a turn with the radio if its holder leaves just befor
   var game = Game(:quay, 4)
   game.seal(1, :rest)
   game.seal(2, :rest)
-  game.mark_away(0)
-  if each(true, false) { game.mark_away(3) }
+  game.mark(0, :dropped)
+  if each(true, false) { game.mark(3, :dropped) }
   game.rest_all()
   expect game.radio == 1
   game.rest_all()
@@ -71,8 +71,8 @@ test "the next captain has a turn with the radio if its holder leaves just befor
 
 test "a captain who comes back in their own turn still has the radio" {
   var game = Game(:quay, 3)
-  game.mark_away(0)
-  game.mark_back(0)
+  game.mark(0, :dropped)
+  game.mark(0, :here)
   for holder in [0, 1, 2, 0, 1] {
     expect game.radio == holder
     game.rest_all()
@@ -81,9 +81,9 @@ test "a captain who comes back in their own turn still has the radio" {
 
 test "the first captain back at an empty table has the radio in the next turn" {
   var game = Game(:quay, 3)
-  for seat in 0..3 { game.mark_away(seat) }
+  for seat in 0..3 { game.mark(seat, :dropped) }
   first = each(0..3)
-  game.mark_back(first)
+  game.mark(first, :here)
   game.rest_all()
   expect game.radio == first
 }

@@ -62,7 +62,7 @@ pub fn commands_tell_nothing(
 
   is_same = match command {
     :order(order) => return ordering_tells_nothing(edit one, edit other, secret, client, order, now)
-    :quit => return leaving_tells_nothing(edit one, edit other, secret, client, now)
+    :quit => return leaving_tells_nothing(edit one, edit other, secret, client, :quit, now)
     :rejoin(_, key) if not one.has_place_for(key) => not other.has_place_for(key)
       and reply(() => one.show_ending(client, key, now))
         == reply(() => other.show_ending(client, key, now))
@@ -147,19 +147,21 @@ fn showing_tells_nothing(
   proof_only(told == other_told)
 }
 
+// This covers a dropped connection too.
 fn leaving_tells_nothing(
   edit one: Crew,
   edit other: Crew,
   secret: [Size],
   client: ClientId,
+  departure: Departure,
   now: MonotonicTime,
 ) -> ProofOnly<Bool> fails nothing {
   proved require one.differs_only_in_orders(other, secret)
   claim result
 
   spec plays_turn = one.waits_for_nobody_but(client)
-  told = one.leave(client, now)
-  other_told = other.leave(client, now)
+  told = one.leave(client, departure, now)
+  other_told = other.leave(client, departure, now)
   prove plays_turn or not (one.is_deserted() or other.is_deserted())
   prove plays_turn or one.differs_only_in_orders(other, secret)
   proof same_roll_call(one, other, secret)

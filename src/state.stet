@@ -4,6 +4,7 @@ import shared_state { KeyQueue, SharedState, Table, Tx, Visitor }
 import tasks
 import ./command { Command, Name }
 import ./crew { ClientId, Crew, Notice }
+import ./game { Departure }
 import ./help
 import ./refusal { Refusal }
 
@@ -44,12 +45,8 @@ pub fn State.connect(edit self) -> ClientId {
 }
 
 pub fn State.disconnect(edit self, edit tx: Tx, id: ClientId) {
-  ship = @clients.at(id).ship
+  notices = @leave(id, :dropped, Clock.monotonic())
   @clients.remove(id)
-  name = ship else return
-  now = Clock.monotonic()
-  notices = @crews.at_to_edit(name).leave(id, now)
-  if @crews.at(name).is_deserted() { @keep_or_forget(name, now) }
   @deliver(edit tx, notices)
 }
 
@@ -71,7 +68,10 @@ pub fn State.run(edit self, edit tx: Tx, id: ClientId, command: Command) fails R
     :show(plan) => @crews.at(@ship_of(id)).show_plot(id, plan)
     :say(message) => @crews.at(@ship_of(id)).say(id, message)
     :help => [Notice { to: id, text: help.commands }]
-    :quit => return @dismiss(edit tx, id, "Fair winds.\n")
+    :quit => {
+      @dismiss(edit tx, id, "Fair winds.\n")
+      @leave(id, :quit, now)
+    }
   }
 
   @deliver(edit tx, notices)
@@ -135,6 +135,13 @@ fn State.rejoin(
     @dismiss(edit tx, stale, "You've rejoined from another connection.\n")
   }
 
+  notices
+}
+
+fn State.leave(edit self, id: ClientId, departure: Departure, now: MonotonicTime) -> List<Notice> {
+  ship = @clients.at_to_edit(id).ship.take() else return []
+  notices = @crews.at_to_edit(ship).leave(id, departure, now)
+  if @crews.at(ship).is_deserted() { @keep_or_forget(ship, now) }
   notices
 }
 

@@ -94,8 +94,9 @@ fn expect_plots(told: Str, count: Int) {
   if told.count("\nTurn 6: push K 3, pull K 3") != count { panic("a plot is missing") }
 }
 
-// Three captains start a game and leave. Returns the line that one of them can rejoin with.
-fn desert_ship(port: net.Port, ship: Str) -> Text {
+// Three captains start a game, and each sends `last_words` and hangs up. Returns the line that one
+// of them can rejoin with.
+fn desert_ship(port: net.Port, ship: Str, last_words: Str = "") -> Text {
   var clients = List<net.Conn>(), told = ""
   for captain in 0..3 {
     client = net.connect("127.0.0.1", port)
@@ -106,7 +107,8 @@ fn desert_ship(port: net.Port, ship: Str) -> Text {
 
   clients[0].add("start\n".bytes)
   for client in clients {
-    client.add("quit\n".bytes)
+    client.add(last_words.bytes)
+    Net.shutdown(client)
     while client.next() is not none {}
   }
 
@@ -122,6 +124,9 @@ fn expect_reply(port: net.Port, line: Str, reply: Str) {
 
 fn desert_too_many_ships(port: net.Port) {
   rejoins = List.filled_by(1001, ship => desert_ship(port, "deserted-{ship}"))
+
+  // A game that all have quit leaves its name free, and takes no kept game's place.
+  for _ in 0..2 { _ = desert_ship(port, "given-up", "quit\n") }
   expect_reply(port, rejoins[0], "No: no seat on that ship is being held for that key.\n")
   expect_reply(port, rejoins[1], "c0 has the radio. Waiting for c2.\n")
 }
