@@ -178,6 +178,19 @@ test "a game needs three captains, and takes nobody new once it has started" wit
   })
 }
 
+test "a malformed start is told how to start a blind game too" with scenarios {
+  with_server(() => {
+    gather("hesper", ["ann", "bob", "cy"])
+    for line in ["start blind mole\n", "start harbor\n"] {
+      expect send("ann", line)
+        == "No: type it as: start quay, start mole or start dock, with blind at the end for a blind game\n"
+    }
+
+    expect send("bob", "chart\n").starts_with("No: no game is under way.")
+    expect send("ann", "start mole blind\n").contains("north quay.\nThis game is blind")
+  })
+}
+
 test "orders are secret until the last is in, and only the radio's holder speaks" with scenarios {
   with_server(() => {
     start_game()
