@@ -22,6 +22,18 @@ test "any malformed change is told how to type a change" {
   expect parse("change {order}") fails :usage("change ORDER")
 }
 
+test "any start is either one of the eight, or is told of harbors and of blind games" {
+  words = ["", " quay", " mole", " dock", " blind", " sea"]
+  line = "start{each(words)}{each(words)}{each(words)}"
+  if line.trim_suffix(" blind") is "start" | "start quay" | "start mole" | "start dock" {
+    expect parse(line) is some(:start(_, is_blind)) and is_blind == line.ends_with(" blind")
+  } else {
+    expect parse(line) fails :usage(
+      "start quay, start mole or start dock, with blind at the end for a blind game"
+    )
+  }
+}
+
 test "a name can't be long or pass for a message" {
   expect parse("join hesper {"a".repeat(20)}") is some(:join(_, _))
   expect parse("join hesper {each("a".repeat(21), "ann:", "[radio]", "é")}") fails :bad_name
