@@ -39,7 +39,9 @@ pub fn parse(line: [u8]) -> Command? fails Refusal {
     ["start", "blind"] => :start(:quay, true)
     ["start", name] if Harbor.from_name(name) is some(harbor) => :start(harbor, false)
     ["start", name, "blind"] if Harbor.from_name(name) is some(harbor) => :start(harbor, true)
-    ["start", ..] => fail Refusal.usage("start quay, start mole or start dock")
+    ["start", ..] => fail Refusal.usage(
+      "start quay, start mole or start dock, with blind at the end for a blind game"
+    )
     ["push", ..] => :order(parse_work(:push, words[1..]))
     ["pull", ..] => :order(parse_work(:pull, words[1..]))
     ["rest"] => :order(:rest)
