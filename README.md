@@ -84,16 +84,23 @@ If your link dies without closing, as when Wi-Fi is lost, you count as having le
 outage of 10 seconds or less drops nobody, and nor does thinking, however long it takes.
 
 Nobody waits for a captain who has left: their tug rests, unless they'd sealed an order. If your whole
-crew is cut off, you have 10 minutes to `rejoin`, and the unfinished turn starts afresh. But if those
-who hadn't sealed all dropped before someone who had, that turn has already been played.
+crew is cut off, you have 10 minutes to `rejoin`, and the unfinished turn starts afresh.
 If you miss the end of a game, `rejoin` within 10 minutes gets you its final chart and account, even if
 the next game has started.
 
 To give up a game, you all `quit`. It's then forgotten at once, with no ending, and the ship's name is
 free. If any of you last left in another way, it's kept for the 10 minutes.
 
-Captains are trusted friends. Nothing stops one from signalling by timing or by rejoining, or from
-sending a flood of talk or of shown plots that disconnects a crewmate.
+## Limits
+
+- Piers are checked 50 times a turn. "Every touch" and "never inside a pier", below, hold at those steps.
+  So corner against corner, a scrape can be missed or misjudged.
+- A scrape gives its fastest touch, and the damage of all its touches.
+- Drops are taken one at a time. So if a whole crew is cut off, and those who hadn't sealed all drop before
+  someone who had, that turn is played. The first captain back may play on alone.
+- A stranger could stall a crew, crowd out kept games or fill the server.
+- Captains are trusted friends. Nothing stops one from signalling by timing or by rejoining, or from
+  sending a flood of talk or of shown plots that disconnects a crewmate.
 
 ## What's proved
 
