@@ -404,6 +404,10 @@ fn Crew.game_to_plot(self) -> read Game fails Refusal {
 fn Crew.advance(edit self, now: MonotonicTime) -> List<Notice> {
   claim @has_same_company(old self)
   claim @is_deserted() == (old self).is_deserted()
+  claim if old @game is some(before) and @game is some(after) {
+    after.presences() == before.presences()
+  }
+
   claim if old @game is some(game)
       and every seat in 0..game.seat_count() { not game.is_awaited(seat) } {
     @has_played(game.voyage, game.sealed_orders(), (old self).names(), now, result)
