@@ -1,12 +1,5 @@
 # Notes
 
-## Open questions
-
-- Is a captain who stops partway through a line "just thinking"? We take it that they aren't, since a
-  line-by-line client sends nothing until the line is whole. So they're still closed after 10 minutes.
-- Does "every `rejoin`" get a kept ending even on a connection that has already joined a ship? We still
-  refuse that, as for any `rejoin`. The same key gets the ending on a new connection.
-
 ## Rules that must always hold
 
 1. The order in which captains submit a turn's orders never changes the ship's motion.
@@ -27,9 +20,11 @@
     it away to anyone else.
 14. Only the radio's holder can put a plot in front of the others.
 15. Once I've sealed, my bare `plot` is just what I'd get by typing my order as its plan.
-16. A dead link never holds up my crew for more than a minute, and I'm never dropped just for thinking.
+16. A dead link never holds up my crew for more than a minute, and I'm never dropped just for thinking
+    between lines. Ten minutes' silence partway through a line does close my connection.
 17. For 10 minutes after a game ends, its keys and no others get its ending, unless a later ending or
-    the limit of 1,000 ships has displaced it.
+    the limit of 1,000 ships has displaced it. A connection that's already aboard is refused any
+    `rejoin`, so it takes another connection to get the ending.
 18. My crewmates' quitting never loses me a game that I haven't quit.
 
 ## Other rules that a player would notice
