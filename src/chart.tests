@@ -1,5 +1,5 @@
 import ./tug { Order }
-import ./voyage { near_berth }
+import ./voyage { near_berth, voyage_at }
 
 test "the opening chart" {
   expect draw(Voyage(:quay)) == """
@@ -92,6 +92,14 @@ test "they give no overhang if her middle is outside the berth, or the game is o
   berthed = near_berth(:quay, meters(0, 5), 90)
   expect berthed.outcome() == :berthed and remarks(berthed) == []
   expect remarks(near_berth(:quay, meters(0, 8), 90, turns_played: 60)) == []
+}
+
+test "they say when she's in the berth, but too fast to be made fast" {
+  sliding = voyage_at(236, 24, 0, meters(1, 0))
+  advice = "She's in the berth. Get her slide and swing under 1.0 to make her fast."
+  expect sliding.ship.position == Harbor.quay.berth().center and sliding.outcome() is none
+  expect figures(sliding).contains("1.0 ahead, 0.0 sideways\nSwing  0.0 deg/turn, heading 090\n")
+  expect remarks(sliding) == [advice] and figures(sliding).ends_with("\n{advice}\n")
 }
 
 // A plain model of how far she's over each edge, in millimeters. It doesn't use her corners.

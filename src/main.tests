@@ -69,6 +69,35 @@ test "of seven who join at once, five get a tug" with scenarios {
   })
 }
 
+test "a join is refused for its form, then a game, then a name that's taken, then a full crew"
+    with scenarios {
+  with_server(() => {
+    gather("hesper", ["ann", "bob", "cy", "di", "ed"])
+    _ = receive("new")
+    expect send("new", "join hesper ANN\n") == "No: that ship already has a captain of that name.\n"
+    expect send("new", "join hesper flo\n") == "No: that ship already has five captains.\n"
+
+    _ = send("ann", "start\n")
+    for name in ["ANN", "flo"] {
+      expect send("new", "join hesper {name}\n") == "No: that ship is already under way.\n"
+    }
+
+    expect send("new", "join hesper ann!\n") == "No: a name is 1 to 20 letters, digits or dashes.\n"
+  })
+}
+
+test "a one-word command isn't obeyed with more words after it" with scenarios {
+  with_server(() => {
+    start_game()
+    for line in ["rest now\n", "chart 2\n", "help me\n", "quit now\n"] {
+      expect send("ann", line) == "No: that isn't a command. Type help for the list.\n"
+    }
+
+    expect receive("bob") == "" and receive("cy") == ""
+    expect send("ann", "chart\n").ends_with("Waiting for ann, bob, cy.\n")
+  })
+}
+
 test "a typo, an overlong line or a long silence doesn't end a connection" with scenarios {
   with_server(() => {
     gather("hesper", ["ann"])
@@ -443,6 +472,44 @@ test "a connection that has been replaced can't take the seat back as it closes"
 
 const no_seat: Str = "No: no seat on that ship is being held for that key.\n"
 
+test "no seat is held for a captain who quits before a game" with scenarios {
+  with_server(() => {
+    rejoin = trio.map(name => join_with_key(name))[2]
+    for name in trio { _ = receive(name) }
+    expect send("cy", "quit\n") == "Fair winds.\n"
+    expect receive("ann") == "cy has left.\n" and receive("bob") == "cy has left.\n"
+    expect send("cy-2", rejoin) == "{help.greeting}{no_seat}"
+    expect send("ann", "start\n") == "No: it takes at least three captains.\n"
+  })
+}
+
+test "a rejoin can be typed in capitals, key and all" with scenarios {
+  with_server(() => {
+    rejoin = start_game_with_keys()[2]
+    chart = send("ann", "chart\n")
+    expect chart.starts_with("\n=== Turn 1 ===\n")
+    close("cy")
+    expect send("cy", rejoin.upper_ascii()) == "{help.greeting}cy is back.\n{chart}"
+  })
+}
+
+test "a turn is played if all who hadn't sealed drop first, and the next is kept" with scenarios {
+  with_server(() => {
+    rejoin = start_game_with_keys()[1]
+    _ = send("ann", "push d 3\n")
+    close("bob")
+    close("cy")
+    orders = "Orders: ann push D 3, bob rest, cy rest.\n"
+    expect receive("ann").starts_with("bob has left.\ncy has left.\n{orders}\n=== Turn 2 ===\n")
+
+    close("ann")
+    told = send("bob", rejoin)
+    expect told.starts_with("{help.greeting}bob is back.\n\n=== Turn 2 ===\n")
+    expect told.contains("\nSwing  3.8 deg/turn to starboard, heading 100\n")
+    expect told.ends_with("ann has the radio. Waiting for bob.\n")
+  })
+}
+
 test "a game is kept when its whole crew drops, and its turn starts afresh" with scenarios {
   with_server(() => {
     gather("steady", ["x", "y", "z"])
@@ -588,6 +655,18 @@ test "a captain whose dead link was given a seat in the next game still gets the
   })
 }
 
+test "a connection that's already aboard is refused a rejoin, even for the ending" with scenarios {
+  with_server(() => {
+    rejoin = start_game_with_keys()[2]
+    ending = wreck_with_cy()
+    expect ending.contains("She's holed, and settles on the harbor floor after 9 turns.\n")
+    for name in trio { _ = receive(name) }
+    expect send("cy", rejoin) == "No: you've already joined a ship.\n"
+    expect receive("ann") == "" and receive("bob") == ""
+    expect send("cy-2", rejoin) == "{help.greeting}cy is back.\n{ending}"
+  })
+}
+
 test "only a ship's latest ending is kept" with scenarios {
   with_server(() => {
     first_key = start_game_with_keys()[2]
@@ -663,6 +742,18 @@ test "a rejoin that races the last quits either keeps the game or finds it gone"
     } else {
       expect told == "{help.greeting}{no_seat}" and joined.ends_with("Captains: dee.\n")
     }
+  })
+}
+
+test "the tide is counted down to its last turn, and then to none" with scenarios {
+  with_server(() => {
+    start_game()
+    rest_for(59, trio)
+    last_turn = send("cy", "chart\n")
+    expect last_turn.starts_with("\n=== Turn 60 ===\n")
+    expect last_turn.contains("\nDamage 15%, with 1 turn of tide left\n")
+    rest_for(1, trio)
+    expect ending_in(receive("ann")).contains("\nDamage 15%, with 0 turns of tide left\n")
   })
 }
 

@@ -1,7 +1,13 @@
 import ./geometry { meters }
 import ./tug { Power }
 
-fn voyage_at(x: Int, y: Int, degrees: Int, velocity: Vector = Vector {}, spin: Int = 0) -> Voyage {
+pub fn voyage_at(
+  x: Int,
+  y: Int,
+  degrees: Int,
+  velocity: Vector = Vector {},
+  spin: Int = 0,
+) -> Voyage {
   Voyage {
     harbor: :quay,
     ship: Ship { position: meters(x, y), heading: from_degrees(degrees), velocity, spin },
