@@ -94,9 +94,8 @@ pub fn Crew.join(edit self, client: ClientId, take name: Name) -> List<Notice> f
   if @captains.size >= max_captains { fail Refusal.crew_full }
   key = codec.hex(Random.bytes(16))
   @captains.push(Captain { name, key, client })
-  advice = "If you're cut off in a game, connect again and type: rejoin {@ship} {key}\n"
-  notices: List<Notice> = [Notice { to: client, text: advice }]
-  notices + @tell_all("{name} joins the {@ship}. Captains: {@names().join(", ")}.\n")
+  notices: List<Notice> = [Notice { to: client, text: report.how_to_rejoin(@ship, key) }]
+  notices + @tell_all(report.joined(name, @ship, @names()))
 }
 
 pub fn Crew.has_place_for(self, key: Str) -> Bool {
@@ -136,7 +135,7 @@ pub fn Crew.rejoin(
   @captains[seat].client = client
   if edit @game is some(game) { game.mark(seat, :here) }
 
-  var notices = @tell_all("{@captains[seat].name} is back.\n")
+  var notices = @tell_all(report.rejoined(@captains[seat].name))
   if @ending_for(key, now) is some(text) {
     notices.push(Notice { to: client, text })
     if @game is not none {
@@ -155,7 +154,7 @@ pub fn Crew.show_ending(self, client: ClientId, key: Str, now: MonotonicTime) ->
   claim if succeeds { result is [notice] and notice.to == client }
 
   ending = @ending_for(key, now) else fail Refusal.wrong_key
-  [Notice { to: client, text: "{ending}To go aboard again, type: join SHIP NAME\n" }]
+  [Notice { to: client, text: ending + report.how_to_go_aboard }]
 }
 
 fn Crew.ending_for(self, key: Str, now: MonotonicTime) -> Text? {
@@ -215,7 +214,7 @@ pub fn Crew.leave(
   }
 
   seat = @seat_of(client)
-  news = "{@captains[seat].name} has left.\n"
+  news = report.left(@captains[seat].name)
   edit game = @game else {
     _ = @captains.remove(seat)
     return @tell_all(news)
@@ -245,10 +244,9 @@ pub fn Crew.start(edit self, harbor: Harbor, is_blind: Bool) -> List<Notice> fai
 
   if @game is not none { fail Refusal.under_way }
   game = Game(harbor, @captains.size, is_blind)
-  opening = report.turn_opening(game, @names())
+  opening = report.game_opening(@ship, game, @names())
   @game = game
-  caution = if is_blind { "This game is blind: no plots and no lookout.\n" } else { "" }
-  @tell_all("The {@ship} is coming in. Your task: {harbor.task}.\n{caution}{opening}")
+  @tell_all(opening)
 }
 
 pub fn Crew.give_order(
@@ -322,18 +320,18 @@ fn acknowledge(sender: Captain, order: Order, present: [Captain]) -> List<Notice
 }
 
 fn receipt(client: ClientId, order: Order) -> Notice {
-  Notice { to: client, text: "Sealed: {order.words()}.\n" }
+  Notice { to: client, text: report.sealed(order) }
 }
 
 fn announce_ready(sender: Captain, present: [Captain]) -> List<Notice> {
   others = present.filter(captain => captain.client != sender.client)
-  others.map(captain => Notice { to: captain.client, text: "{sender.name} is ready.\n" })
+  others.map(captain => Notice { to: captain.client, text: report.ready(sender.name) })
 }
 
 pub fn Crew.say(self, client: ClientId, message: Str) -> List<Notice> fails Refusal {
   claim if @game is some(game) { succeeds == (@seat_of(client) == game.radio) }
 
-  @tell_all("[radio] {@speaker(client)}: {message}\n")
+  @tell_all(report.said(@speaker(client), message))
 }
 
 // Returns the captain's name, if they may speak.

@@ -1,4 +1,4 @@
-// Puts what happens in a game into words. `names` has the captains in the order of their seats.
+// Puts what happens aboard into words. `names` has the captains in the order of their seats.
 import ./chart
 import ./game { Game }
 import ./plot { Leg, Plot }
@@ -9,6 +9,32 @@ pub const how_to_play_again: Str =
   "Type start to play again, and name a harbor if you like: quay, mole or dock.\n"
 
 pub const new_game_under_way: Str = "That was your last game. A new one is under way.\n"
+pub const how_to_go_aboard: Str = "To go aboard again, type: join SHIP NAME\n"
+
+// The last words on a connection that's sent away.
+pub const farewell: Str = "Fair winds.\n"
+pub const rejoined_elsewhere: Str = "You've rejoined from another connection.\n"
+pub const too_far_behind: Str = "You fell too far behind.\n"
+
+pub fn how_to_rejoin(ship: Str, key: Str) -> Text {
+  "If you're cut off in a game, connect again and type: rejoin {ship} {key}\n"
+}
+
+pub fn joined(name: Str, ship: Str, names: [Text]) -> Text {
+  "{name} joins the {ship}. Captains: {names.join(", ")}.\n"
+}
+
+pub fn rejoined(name: Str) -> Text { "{name} is back.\n" }
+pub fn left(name: Str) -> Text { "{name} has left.\n" }
+pub fn said(name: Str, message: Str) -> Text { "[radio] {name}: {message}\n" }
+pub fn sealed(order: Order) -> Text { "Sealed: {order.words()}.\n" }
+pub fn ready(name: Str) -> Text { "{name} is ready.\n" }
+
+pub fn game_opening(ship: Str, game: Game, names: [Text]) -> Text {
+  task = "The {ship} is coming in. Your task: {game.voyage.harbor.task}.\n"
+  caution = if game.is_blind { "This game is blind: no plots and no lookout.\n" } else { "" }
+  task + caution + turn_opening(game, names)
+}
 
 pub fn turn_opening(game: Game, names: [Text]) -> Text {
   awaited = game.awaited_seats().map(seat => names[seat])

@@ -7,6 +7,7 @@ import ./crew { ClientId, Crew, Notice }
 import ./game { Departure }
 import ./help
 import ./refusal { Refusal }
+import ./report
 
 const max_backlog = 64 << 10  // A client that's further behind than this is disconnected.
 const max_deserted_ships = 1000
@@ -69,7 +70,7 @@ pub fn State.run(edit self, edit tx: Tx, id: ClientId, command: Command) fails R
     :say(message) => @crews.at(@ship_of(id)).say(id, message)
     :help => [Notice { to: id, text: help.commands }]
     :quit => {
-      @dismiss(edit tx, id, "Fair winds.\n")
+      @dismiss(edit tx, id, report.farewell)
       @leave(id, :quit, now)
     }
   }
@@ -92,7 +93,7 @@ pub fn State.tell(edit self, edit tx: Tx, id: ClientId, text: Str) {
   edit outbox = @clients.at_to_edit(id).outbox
   if outbox.is_last { return }
   outbox.is_last = outbox.text.size > max_backlog
-  outbox.text.add(if outbox.is_last { "You fell too far behind.\n" } else { text })
+  outbox.text.add(if outbox.is_last { report.too_far_behind } else { text })
   tx.wake_all(output_added.derive(id))
 }
 
@@ -132,7 +133,7 @@ fn State.rejoin(
   @put_aboard(id, ship)
   if replaced is some(stale) {
     @clients.at_to_edit(stale).ship = none
-    @dismiss(edit tx, stale, "You've rejoined from another connection.\n")
+    @dismiss(edit tx, stale, report.rejoined_elsewhere)
   }
 
   notices

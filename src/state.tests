@@ -3,7 +3,6 @@ import ./chart
 import ./harbor { Harbor }
 import ./pilot
 import ./plot { Plan }
-import ./report
 import ./tug { Order, Spot }
 import ./voyage { Voyage }
 
