@@ -143,7 +143,7 @@ pub fn Crew.rejoin(
     }
   }
 
-  if @game is not none { notices += @show_chart(client) }
+  if @game is not none { notices += @chart(client) }
   (notices, replaced)
 }
 
@@ -344,7 +344,7 @@ fn Crew.speaker(self, client: ClientId) -> Name fails Refusal {
   @captains[seat].name
 }
 
-pub fn Crew.show_chart(self, client: ClientId) -> List<Notice> fails Refusal {
+pub fn Crew.chart(self, client: ClientId) -> List<Notice> fails Refusal {
   game = @game else fail Refusal.no_game
   [Notice { to: client, text: report.turn_opening(game, @names()) }]
 }
@@ -371,8 +371,8 @@ pub fn Crew.plot(self, client: ClientId, plan: Plan) -> List<Notice> fails Refus
   [Notice { to: client, text: report.plotted(game.private_plot(@seat_of(client), plan)) }]
 }
 
-// A bare `show` leaves out its sender's sealed order, which the others mustn't learn.
-pub fn Crew.show_plot(self, client: ClientId, plan: Plan) -> List<Notice> fails Refusal {
+// Sends a plot to everyone, so it has nobody's sealed order, not even its sender's.
+pub fn Crew.show(self, client: ClientId, plan: Plan) -> List<Notice> fails Refusal {
   claim if succeeds {
     @game is some(game)
       and not game.is_blind

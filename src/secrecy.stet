@@ -73,7 +73,7 @@ pub fn commands_tell_nothing(
       reply(() => one.start(harbor, is_blind)) == reply(() => other.start(harbor, is_blind))
     :change(order) =>
       reply(() => one.change_order(client, order)) == reply(() => other.change_order(client, order))
-    :chart => reply(() => one.show_chart(client)) == reply(() => other.show_chart(client))
+    :chart => reply(() => one.chart(client)) == reply(() => other.chart(client))
     :plot(plan) => return plotting_tells_nothing(one, other, secret, client, plan)
     :show(plan) => return showing_tells_nothing(one, other, secret, client, plan)
     :say(text) => reply(() => one.say(client, text)) == reply(() => other.say(client, text))
@@ -142,8 +142,8 @@ fn showing_tells_nothing(
   proved require one.differs_only_in_orders(other, secret)
   claim result
 
-  told = reply(() => one.show_plot(client, plan))
-  other_told = reply(() => other.show_plot(client, plan))
+  told = reply(() => one.show(client, plan))
+  other_told = reply(() => other.show(client, plan))
   proof_only(told == other_told)
 }
 

@@ -64,9 +64,9 @@ pub fn State.run(edit self, edit tx: Tx, id: ClientId, command: Command) fails R
     :start(harbor, is_blind) => @crews.at_to_edit(@ship_of(id)).start(harbor, is_blind)
     :order(order) => @crews.at_to_edit(@ship_of(id)).give_order(id, order, now)
     :change(order) => @crews.at_to_edit(@ship_of(id)).change_order(id, order)
-    :chart => @crews.at(@ship_of(id)).show_chart(id)
+    :chart => @crews.at(@ship_of(id)).chart(id)
     :plot(plan) => @crews.at(@ship_of(id)).plot(id, plan)
-    :show(plan) => @crews.at(@ship_of(id)).show_plot(id, plan)
+    :show(plan) => @crews.at(@ship_of(id)).show(id, plan)
     :say(message) => @crews.at(@ship_of(id)).say(id, message)
     :help => [Notice { to: id, text: help.commands }]
     :quit => {
