@@ -20,6 +20,11 @@ pub type ClientId = Int
 
 pub data Notice { to: ClientId, text: Text }
 
+// What a `rejoin` gets. A captain who still has a place is back aboard, and `replaced` is the
+// connection that held it, if that's still open. A dead one can look so. A captain whose place has
+// gone stays ashore, and is just sent the ending.
+pub type Welcome = aboard(notices: List<Notice>, replaced: ClientId?) | ashore(Notice)
+
 // `key` is only told to this captain, and lets them take their seat back from a new connection.
 type Captain { name: Name, key: Text, client: ClientId }
 
@@ -98,45 +103,45 @@ pub fn Crew.join(edit self, client: ClientId, take name: Name) -> List<Notice> f
   notices + @tell_all(report.joined(name, @ship, @names()))
 }
 
-pub fn Crew.has_place_for(self, key: Str) -> Bool {
-  @captains.any(captain => sha256.constant_time_eq(captain.key, key))
-}
-
-// Also returns the connection that held the seat, if that's still open. A dead one can look so.
-pub fn Crew.rejoin(
-  edit self,
-  client: ClientId,
-  key: Str,
-  now: MonotonicTime,
-) -> (List<Notice>, ClientId?) fails Refusal {
+pub fn Crew.rejoin(edit self, client: ClientId, key: Str, now: MonotonicTime) -> Welcome
+    fails Refusal {
   require @captains.all(captain => captain.client != client)
-  claim succeeds == (old @captains).any(captain => captain.key == key)
-  claim if fails { self == old self }
+  claim succeeds
+    == ((old @captains).any(captain => captain.key == key)
+      or (old self).ending_for(key, now) is not none)
 
   // The new connection gets the seat that has this key, and no other seat changes.
   claim if (old @captains).find_where(captain => captain.key == key) is some(own) {
-    @captains == (old @captains).with_item_at(own, Captain { ..(old @captains)[own], client })
+    succeeds
+      and result is :aboard(_, _)
+      and @captains == (old @captains).with_item_at(own, Captain { ..(old @captains)[own], client })
       and (if old @game is some(game) {
         @game is some(changed) and only_presence_changes(game, changed, own, :here)
       })
       and every seat in 0..@captains.size {
         @is_present(seat) == (seat == own or (old self).is_present(seat))
       }
+  } else {
+    self == old self and if succeeds { result is :ashore(notice) and notice.to == client }
   }
 
   // A key that unlocks the kept ending is sent it, whatever has happened since.
-  claim if succeeds and (old self).ending_for(key, now) is some(text) {
-    result.0.has(Notice { to: client, text })
+  claim if succeeds and result is :aboard(notices, _) {
+    if (old self).ending_for(key, now) is some(text) { notices.has(Notice { to: client, text }) }
   }
 
-  seat = @captains.find_where(captain => sha256.constant_time_eq(captain.key, key))
-    else fail Refusal.wrong_key
+  ending = @ending_for(key, now)
+  seat = @captains.find_where(captain => sha256.constant_time_eq(captain.key, key)) else {
+    text = ending else fail Refusal.wrong_key
+    return :ashore(Notice { to: client, text: text + report.how_to_go_aboard })
+  }
+
   replaced: ClientId? = if @is_present(seat) { @captains[seat].client } else { none }
   @captains[seat].client = client
   if edit @game is some(game) { game.mark(seat, :here) }
 
   var notices = @tell_all(report.rejoined(@captains[seat].name))
-  if @ending_for(key, now) is some(text) {
+  if take ending is some(text) {
     notices.push(Notice { to: client, text })
     if @game is not none {
       notices.push(Notice { to: client, text: report.new_game_under_way })
@@ -144,17 +149,7 @@ pub fn Crew.rejoin(
   }
 
   if @game is not none { notices += @chart(client) }
-  (notices, replaced)
-}
-
-// Answers the `rejoin` of a captain who no longer has a place aboard.
-pub fn Crew.show_ending(self, client: ClientId, key: Str, now: MonotonicTime) -> List<Notice>
-    fails Refusal {
-  claim succeeds == (@ending_for(key, now) is not none)
-  claim if succeeds { result is [notice] and notice.to == client }
-
-  ending = @ending_for(key, now) else fail Refusal.wrong_key
-  [Notice { to: client, text: ending + report.how_to_go_aboard }]
+  :aboard(notices, replaced)
 }
 
 fn Crew.ending_for(self, key: Str, now: MonotonicTime) -> Text? {

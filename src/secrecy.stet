@@ -63,9 +63,6 @@ pub fn commands_tell_nothing(
   is_same = match command {
     :order(order) => return ordering_tells_nothing(edit one, edit other, secret, client, order, now)
     :quit => return leaving_tells_nothing(edit one, edit other, secret, client, :quit, now)
-    :rejoin(_, key) if not one.has_place_for(key) => not other.has_place_for(key)
-      and reply(() => one.show_ending(client, key, now))
-        == reply(() => other.show_ending(client, key, now))
     :rejoin(_, key) =>
       return rejoining_tells_nothing(edit one, edit other, secret, client, key, now)
     :join(_, name) => reply(() => one.join(client, name)) == reply(() => other.join(client, name))
@@ -182,7 +179,7 @@ fn rejoining_tells_nothing(
   told = reply(() => one.rejoin(client, key, now))
   other_told = reply(() => other.rejoin(client, key, now))
   prove (told is :told(_)) == (other_told is :told(_))
-  prove if told is :told((_, replaced)) and other_told is :told((_, other_replaced)) {
+  prove if told is :told(:aboard(_, replaced)) and other_told is :told(:aboard(_, other_replaced)) {
     replaced == other_replaced
   }
 

@@ -128,15 +128,18 @@ fn State.rejoin(
   if @is_aboard(id) { fail Refusal.already_aboard }
   @forget_if_lapsed(ship, now)
   edit crew = @crews.get_to_edit(ship) else fail Refusal.wrong_key
-  if not crew.has_place_for(key) { return crew.show_ending(id, key, now) }
-  (notices, replaced) = crew.rejoin(id, key, now)
-  @put_aboard(id, ship)
-  if replaced is some(stale) {
-    @clients.at_to_edit(stale).ship = none
-    @dismiss(edit tx, stale, report.rejoined_elsewhere)
-  }
+  match take crew.rejoin(id, key, now) {
+    :ashore(notice) => [notice]
+    :aboard(notices, replaced) => {
+      @put_aboard(id, ship)
+      if replaced is some(stale) {
+        @clients.at_to_edit(stale).ship = none
+        @dismiss(edit tx, stale, report.rejoined_elsewhere)
+      }
 
-  notices
+      notices
+    }
+  }
 }
 
 fn State.leave(edit self, id: ClientId, departure: Departure, now: MonotonicTime) -> List<Notice> {
