@@ -175,61 +175,63 @@ pub fn Crew.leave(
     @is_here(captain) == ((old self).is_here(captain) and captain.client != client)
   }
 
-  // Those who stay aren't kept waiting for this captain, and aren't played without.
-  claim if old @game is some(game) {
-    own = (old self).seat_of(client)
-    if not are_others_ready(game, own) {
-      not @is_deserted()
-        and @is_waiting(game.voyage, game.sealed_orders())
-        and result == @tell_all("{(old @captains)[own].name} has left.\n")
-    } else if not @is_deserted() {
-      @has_played(game.voyage, game.sealed_orders(), (old self).names(), now, result)
-    }
-  }
-
   // How this captain left is recorded, and it doesn't count for anyone else.
   claim if old @game is some(game) and @game is some(changed) {
     changed.presences() == game.presences().with_item_at((old self).seat_of(client), departure)
   }
 
-  // A game is forgotten just when every one of its captains has quit. Otherwise she doesn't move
-  // with nobody there, and the game is left as if this turn had just begun.
+  // What becomes of the game depends on the other captains.
   claim if old @game is some(game) {
-    if departure is :quit and have_others_quit(game, (old self).seat_of(client)) {
+    own = (old self).seat_of(client)
+    if departure is :quit and have_others_quit(game, own) {
+      // All have quit, so it's forgotten.
       @game is none and @captains.is_empty() and @ending == old @ending
-    } else if @is_deserted() {
-      @captains == old @captains and @game is some(kept) and kept.is_start_of_turn(game)
+    } else if are_others_away(game, own) {
+      // She doesn't move with nobody there, and it's kept for whoever comes back.
+      @captains == old @captains and @is_deserted() and @has_kept(game, now)
+    } else if are_others_ready(game, own) {
+      // Those who stay aren't kept waiting for this captain.
+      not @is_deserted()
+        and @has_played(game.voyage, game.sealed_orders(), (old self).names(), now, result)
+    } else {
+      // Nor is the turn played without one of them.
+      not @is_deserted()
+        and @is_waiting(game.voyage, game.sealed_orders())
+        and result == @tell_all("{(old @captains)[own].name} has left.\n")
     }
-  }
-
-  claim if @game is not none and @is_deserted() {
-    every later: MonotonicTime {
-      if later - now < 10m { not @has_lapsed(later) }
-    }
+  } else {
+    @game is none
   }
 
   seat = @seat_of(client)
   news = report.left(@captains[seat].name)
+
+  // A seat is only held during a game.
   edit game = @game else {
     _ = @captains.remove(seat)
     return @tell_all(news)
   }
 
   game.mark(seat, departure)
-  if game.have_all_quit() {
-    @game = none
-    @captains = []
-    return []
-  }
-
   if @is_deserted() {
-    if edit @game is some(kept) { kept.restart_turn() }
-    @game_deserted_at = now
+    @keep_or_forget_game(now)
     return []
   }
 
   notices = @tell_all(news)
   notices + @advance(now)
+}
+
+// Deals with a game whose last captain has just left.
+fn Crew.keep_or_forget_game(edit self, now: MonotonicTime) {
+  edit game = @game else return
+  if game.have_all_quit() {
+    @game = none
+    @captains = []
+  } else {
+    game.restart_turn()
+    @game_deserted_at = now
+  }
 }
 
 pub fn Crew.start(edit self, harbor: Harbor, is_blind: Bool) -> List<Notice> fails Refusal {

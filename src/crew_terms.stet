@@ -29,8 +29,19 @@ spec fn are_others_ready(game: Game, seat: Int) -> Bool {
   every other in 0..game.seat_count() { other == seat or not game.is_awaited(other) }
 }
 
+spec fn are_others_away(game: Game, seat: Int) -> Bool {
+  every other, presence in game.presences() { other == seat or presence is not :here }
+}
+
 spec fn have_others_quit(game: Game, seat: Int) -> Bool {
   every other, presence in game.presences() { other == seat or presence is :quit }
+}
+
+// The game is as if this turn had just begun, and it won't lapse for 10 minutes.
+spec fn Crew.has_kept(self, game: Game, now: MonotonicTime) -> Bool {
+  @game is some(kept) and kept.is_start_of_turn(game) and every later: MonotonicTime {
+    if later - now < 10m { not @has_lapsed(later) }
+  }
 }
 
 // The turn hasn't been played, and these orders are sealed.
