@@ -1,6 +1,6 @@
 // Reads a player's line as a command. Case only matters in what a player says.
 import ./harbor { Harbor }
-import ./plot { Plan, turns_ahead }
+import ./plot { Plan, all_rest, turns_ahead }
 import ./refusal { Refusal }
 import ./tug { Action, Order, Power, Spot }
 
@@ -18,6 +18,7 @@ pub type Command =
   | say(Text)
   | chart
   | plot(Plan)
+  | plot_own_order  // A bare `plot`. It's the only command whose answer may show a sealed order.
   | show(Plan)
   | help
   | quit
@@ -47,7 +48,9 @@ pub fn parse(line: [u8]) -> Command? fails Refusal {
     ["rest"] => :order(:rest)
     ["change", ..] => :change(parse_order(words[1..]) else fail Refusal.usage("change ORDER"))
     ["chart"] => :chart
+    ["plot"] => :plot_own_order
     ["plot", ..] => :plot(parse_plan("plot", words[1..]))
+    ["show"] => :show(all_rest)
     ["show", ..] => :show(parse_plan("show", words[1..]))
     ["say"] => fail Refusal.usage("say MESSAGE")
     ["say", ..] => :say(text["say".size..].trim())
@@ -58,7 +61,6 @@ pub fn parse(line: [u8]) -> Command? fails Refusal {
 }
 
 fn parse_plan(verb: Str, words: [Str]) -> Plan {
-  if words.is_empty() { return [] }
   usage = Refusal.usage("{verb} ORDER, ORDER then ORDER, for up to {turns_ahead} turns")
   var turns = List<List<Order>>()
   for turn in words.split_where(word => word == "then") {

@@ -48,8 +48,8 @@ test "any bytes give a command or a refusal" (line: List<u8>) {
   _ = parse(line) catch _ { none }
 }
 
-expect parse("plot") == :plot([])
-expect parse("show") == :show([])
+expect parse("plot") == :plot_own_order
+expect parse("show") == :show(all_rest)
 
 expect parse("Plot push e 3,pull f 3 , rest THEN  PUSH D 2")
   == :plot([[:work(:push, :e, 3), :work(:pull, :f, 3), :rest], [:work(:push, :d, 2)]])
@@ -58,7 +58,7 @@ test "every plan reads back as it's typed" (plan: Plan) {
   turns = plan.filter(orders => not orders.is_empty())
   comma = each(",", ", ", " , ")
   typed = turns.map(orders => orders.map(order => order.words()).join(comma)).join(" then ")
-  expect parse("plot {typed}") is some(:plot(parsed)) and parsed == turns
+  expect parse("plot {typed}") == if turns.is_empty() { :plot_own_order } else { :plot(turns) }
   expect parse("show {typed}") is some(:show(shown)) and shown == turns
 }
 

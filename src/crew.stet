@@ -7,7 +7,7 @@ import sha256
 import ./command { Command, Name }
 import ./game { Departure, Game, max_captains, only_order_changes, only_presence_changes }
 import ./harbor { Harbor }
-import ./plot { Plan }
+import ./plot { Plan, all_rest }
 import ./refusal { Refusal }
 import ./report
 import ./tug { Order }
@@ -347,25 +347,35 @@ pub fn Crew.chart(self, client: ClientId) -> List<Notice> fails Refusal {
 }
 
 pub fn Crew.plot(self, client: ClientId, plan: Plan) -> List<Notice> fails Refusal {
-  // A bare plot is of its sender's sealed order, if there is one. Any other is of just what's
-  // typed.
+  // It's a plot of just what's typed.
   claim if succeeds {
     @game is some(game)
       and not game.is_blind
-      and if plan.is_empty() and game.sealed_orders()[@seat_of(client)] is some(order) {
-        result == [Notice { to: client, text: report.plotted(game.plot([[order]])) }]
-      } else {
-        result == [Notice { to: client, text: report.plotted(game.plot(plan)) }]
-      }
+      and result == [Notice { to: client, text: report.plotted(game.plot(plan)) }]
   }
 
-  claim if @game is some(game) and not game.is_blind and plan.is_empty() { succeeds }
-  claim if @game is some(game) and not game.is_blind and plan is [[order]] {
-    if game.voyage.allows(order) { succeeds }
+  claim if @game is some(game) and not game.is_blind {
+    if plan == all_rest or (plan is [[order]] and game.voyage.allows(order)) { succeeds }
   }
 
   game = @game_to_plot()
-  [Notice { to: client, text: report.plotted(game.private_plot(@seat_of(client), plan)) }]
+  [Notice { to: client, text: report.plotted(game.plot(plan)) }]
+}
+
+pub fn Crew.plot_own_order(self, client: ClientId) -> List<Notice> fails Refusal {
+  claim succeeds == (@game is some(game) and not game.is_blind)
+
+  // It's a plot of its sender's sealed order, if there is one, and otherwise of all resting.
+  claim if succeeds and @game is some(game) {
+    if game.sealed_orders()[@seat_of(client)] is some(order) {
+      result == [Notice { to: client, text: report.plotted(game.plot([[order]])) }]
+    } else {
+      result == [Notice { to: client, text: report.plotted(game.plot(all_rest)) }]
+    }
+  }
+
+  game = @game_to_plot()
+  [Notice { to: client, text: report.plotted(game.plot_own_order(@seat_of(client))) }]
 }
 
 // Sends a plot to everyone, so it has nobody's sealed order, not even its sender's.

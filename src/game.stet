@@ -1,8 +1,8 @@
 // The rules of a turn: sealed orders, and who has the radio. Captains are known here by their
 // seats. The sealed orders are private to this module. Only `play_turn` gives them out, apart from
-// a captain's own, which is in their `private_plot`.
+// a captain's own, which is in their `plot_own_order`.
 import ./harbor { Harbor }
-import ./plot { Plan, Plot }
+import ./plot { Plan, Plot, all_rest }
 import ./refusal { Refusal }
 import ./tug { Order }
 import ./voyage { Voyage }
@@ -102,12 +102,11 @@ pub fn Game.plot(self, plan: Plan) -> Plot fails Refusal {
   Plot(@voyage, @seats.size, plan)
 }
 
-// With no plan, it begins with this captain's sealed order, so nobody else may be sent it.
-pub fn Game.private_plot(self, seat: Size, plan: Plan) -> Plot fails Refusal {
-  claim if plan.is_empty() { succeeds }
+// This shows the captain's sealed order, if they have one, so nobody else may be sent it.
+pub fn Game.plot_own_order(self, seat: Size) -> Plot fails Refusal {
+  claim succeeds
 
-  if plan.is_empty() and @seats[seat].sealed is some(order) { return @plot([[order]]) }
-  @plot(plan)
+  if @seats[seat].sealed is some(order) { @plot([[order]]) } else { @plot(all_rest) }
 }
 
 // Takes a captain's first order of this turn.

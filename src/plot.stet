@@ -9,6 +9,8 @@ pub const turns_ahead = 6
 // The orders for each turn, beginning with the current one. All rest once it runs out.
 pub type Plan = List<List<Order>> where it.size <= turns_ahead
 
+pub const all_rest: Plan = []
+
 // One plotted turn. `voyage` is how things would stand at its end.
 pub data Leg { orders: List<Order>, voyage: Voyage }
 

@@ -14,11 +14,11 @@ test "a plot has six turns, and all rest once the plan runs out" {
   plot = Plot(adrift(:quay, 2), 3, [brake, [:rest]])
   expect plot.legs.map(leg => leg.voyage.turns_played) == [3, 4, 5, 6, 7, 8]
   expect plot.legs.map(leg => leg.orders) == [brake, [:rest], [], [], [], []]
-  expect Plot(Voyage(:quay), 3, []).end() == adrift(:quay, 6)
+  expect Plot(Voyage(:quay), 3, all_rest).end() == adrift(:quay, 6)
 }
 
 test "a plot stops where the tide would run out" {
-  plot = Plot(adrift(:quay, 57), 3, [])
+  plot = Plot(adrift(:quay, 57), 3, all_rest)
   expect plot.legs.size == 3 and plot.end().outcome() == :out_of_tide
 }
 

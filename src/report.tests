@@ -78,6 +78,6 @@ test "a plot says when she'd be berthed" {
 test "a plot counts the damage that she has, but only names scrapes that are to come" {
   var voyage = Voyage(:quay)
   while voyage.scrapes.is_empty() { voyage.play([]) }
-  text = plotted(Plot(voyage, 3, []))
+  text = plotted(Plot(voyage, 3, plot.all_rest))
   expect text.contains("Damage 15%") and not text.contains("Would scrape")
 }

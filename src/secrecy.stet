@@ -71,7 +71,8 @@ pub fn commands_tell_nothing(
     :change(order) =>
       reply(() => one.change_order(client, order)) == reply(() => other.change_order(client, order))
     :chart => reply(() => one.chart(client)) == reply(() => other.chart(client))
-    :plot(plan) => return plotting_tells_nothing(one, other, secret, client, plan)
+    :plot(plan) => reply(() => one.plot(client, plan)) == reply(() => other.plot(client, plan))
+    :plot_own_order => return plotting_own_order_tells_nothing(one, other, secret, client)
     :show(plan) => return showing_tells_nothing(one, other, secret, client, plan)
     :say(text) => reply(() => one.say(client, text)) == reply(() => other.say(client, text))
     :help => true
@@ -105,22 +106,20 @@ fn ordering_tells_nothing(
 }
 
 // A bare plot may show a captain their own order, but it's sent to nobody else.
-fn plotting_tells_nothing(
+fn plotting_own_order_tells_nothing(
   one: Crew,
   other: Crew,
   secret: [Size],
   client: ClientId,
-  plan: Plan,
 ) -> ProofOnly<Bool> fails nothing {
   proved require one.differs_only_in_orders(other, secret)
   claim result
 
-  told = reply(() => one.plot(client, plan))
-  other_told = reply(() => other.plot(client, plan))
+  told = reply(() => one.plot_own_order(client))
+  other_told = reply(() => other.plot_own_order(client))
   proof_only(
     told == other_told
-      or (plan.is_empty()
-        and secret.has(one.seat_of(client))
+      or (secret.has(one.seat_of(client))
         and told is :told([notice])
         and other_told is :told([other_notice])
         and notice.to == client

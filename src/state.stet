@@ -54,7 +54,7 @@ pub fn State.disconnect(edit self, edit tx: Tx, id: ClientId) {
 pub fn State.run(edit self, edit tx: Tx, id: ClientId, command: Command) fails Refusal {
   // A client that has been sent away has no more say, even if its next line has already arrived.
   claim if (old self).is_dismissed(id) { identical(self, old self) }
-  claim if command is :plot(_) | :show(_) { identical(@crews, old @crews) }
+  claim if command is :plot(_) | :plot_own_order | :show(_) { identical(@crews, old @crews) }
 
   if @is_dismissed(id) { return }
   now = Clock.monotonic()
@@ -66,6 +66,7 @@ pub fn State.run(edit self, edit tx: Tx, id: ClientId, command: Command) fails R
     :change(order) => @crews.at_to_edit(@ship_of(id)).change_order(id, order)
     :chart => @crews.at(@ship_of(id)).chart(id)
     :plot(plan) => @crews.at(@ship_of(id)).plot(id, plan)
+    :plot_own_order => @crews.at(@ship_of(id)).plot_own_order(id)
     :show(plan) => @crews.at(@ship_of(id)).show(id, plan)
     :say(message) => @crews.at(@ship_of(id)).say(id, message)
     :help => [Notice { to: id, text: help.commands }]

@@ -2,7 +2,7 @@ import clock { FakeClock, FakeRandom }
 import ./chart
 import ./harbor { Harbor }
 import ./pilot
-import ./plot { Plan }
+import ./plot { Plan, all_rest }
 import ./tug { Order, Spot }
 import ./voyage { Voyage }
 
@@ -27,6 +27,7 @@ type Step =
   | say(Player)
   | chart(Player)
   | plot(Player, Plan)
+  | plot_own_order(Player)
   | show(Player)
 
 // Five players of one ship, with all that each has been told.
@@ -105,7 +106,8 @@ fn Party.act(edit self, step: Step) {
     :say(player) => @run(player, :say("over"))
     :chart(player) => @run(player, :chart)
     :plot(player, plan) => @run(player, :plot(plan))
-    :show(player) => @run(player, :show([]))
+    :plot_own_order(player) => @run(player, :plot_own_order)
+    :show(player) => @run(player, :show(all_rest))
   }
 
   @read_outboxes()
@@ -140,7 +142,7 @@ fn expect_order_is_secret(party: Party, me: Player, mine: Order, other: Order, s
 
   for step in steps {
     var heard = one.hear(step), other_heard = two.hear(step)
-    if step == :plot(me, []) and heard[me].starts_with("=== Plot") {
+    if step == :plot_own_order(me) and heard[me].starts_with("=== Plot") {
       // This is the one place where my order shows, and only to me.
       expect other_heard[me].starts_with("=== Plot")
       heard[me] = ""
@@ -177,7 +179,7 @@ test "an order is secret from every seat, where some spots have no water" {
   me = each(0..4)
   spy = (me + 1) % 4
   var steps: List<Step> = [:join(4), :rejoin(4), :start(spy, :quay), :say(spy), :chart(spy)]
-  steps += [:plot(spy, []), :plot(me, []), :plot(me, [[:work(:pull, :d, 1)]]), :show(1)]
+  steps += [:plot_own_order(spy), :plot_own_order(me), :plot(me, [[:work(:pull, :d, 1)]]), :show(1)]
   steps += [:change(spy, :rest), :order(spy, :work(:pull, :d, 1))]  // Both are refused.
   steps += Spot.all.map(spot => Step.order(spy, :work(:pull, spot, 1)))
   steps += Spot.all.map(spot => Step.change(spy, :work(:pull, spot, 1)))
@@ -198,9 +200,10 @@ test "no answer depends on my sealed order, but for my own bare plot" (
   var two = copy one
   one.act(:order(me, mine))
   two.act(:order(me, :rest))
-  for command in commands.first_items(20) + [:plot([]), :show([])] {
+  for command in commands.first_items(20) + [:plot_own_order, :show(all_rest)] {
     for sender in 0..5 {
-      typed: Command = if sender == me and command == :plot([]) { :plot([[mine]]) } else { command }
+      shows_my_order = sender == me and command is :plot_own_order
+      typed: Command = if shows_my_order { :plot([[mine]]) } else { command }
       expect one.answers(sender, command) == two.answers(sender, typed)
     }
   }
@@ -441,7 +444,7 @@ fn Model.act(edit self, step: Step) {
         and @rota[0] == player {
       @news.push("[radio] p{player} shows a plot.")
     }
-    :chart(_) | :plot(_, _) => {}
+    :chart(_) | :plot(_, _) | :plot_own_order(_) => {}
   }
 
   if @is_here.has(true) {
@@ -551,7 +554,8 @@ fn expect_model_agrees(harbor: Harbor, size: CrewSize, steps: [Step]) -> Text {
       expect news.join("\n") == if model.is_here[player] { model.news.join("\n") } else { "" }
       expect party.hear(:chart(player))[player].ends_with(model.view(player))
       expect party.welcome(party.key_of(player)) == model.welcome(player)
-      expect party.answers(player, :plot([])) == party.answers(player, :plot(model.plan_of(player)))
+      expect party.answers(player, :plot_own_order)
+        == party.answers(player, :plot(model.plan_of(player)))
     }
   }
 
@@ -674,8 +678,9 @@ test "a plot changes nothing, and reaches the others only if the radio's holder 
   var party = Party(size: size)
   for step in steps.first_items(10) { party.act(step) }
   charts = List.filled_by(5, player => party.answers(player, :chart)[player])
+  plot: Command = if plan.is_empty() { :plot_own_order } else { :plot(plan) }  // As it's typed.
   for me in 0..5 {
-    plotted = party.answers(me, :plot(plan))
+    plotted = party.answers(me, plot)
     shown = party.answers(me, :show(plan))
     public = if plan.is_empty() { party.answers(me, :plot([[:rest]]))[me] } else { plotted[me] }
     is_shown = plotted[me].starts_with("=== Plot") and charts[me].contains("p{me} has the radio.")
@@ -689,7 +694,7 @@ test "a plot changes nothing, and reaches the others only if the radio's holder 
     }
 
     var after = copy party
-    after.run(me, :plot(plan))
+    after.run(me, plot)
     after.run(me, :show(plan))
     expect after.state.crews.get("hesper") == party.state.crews.get("hesper")
   }
