@@ -66,8 +66,14 @@ spec fn follow_plan(start: Voyage, plan: [List<Order>], legs: [Leg]) -> Bool {
 // How things would stand after the last plotted turn.
 pub fn Plot.end(self) -> read Voyage { @legs[@legs.size - 1].voyage }
 
-// The first scrape in a plot in which all rest.
+// The first scrape that a plot of all resting would have.
 pub fn lookout(voyage: Voyage) -> Scrape? {
-  drift = Plot(voyage, 0, []) catch _ { panic("resting takes no tugs and no water") }
-  drift.end().scrapes.get(voyage.scrapes.size)
+  var drifting = copy voyage
+  for _ in 0..turns_ahead {
+    drifting.play([])
+    if drifting.scrapes.get(voyage.scrapes.size) is some(scrape) { return scrape }
+    if drifting.outcome() is not none { break }
+  }
+
+  none
 }

@@ -73,6 +73,8 @@ test "the lookout names the next scrape, even a brush, unless the game would be 
         next = voyages[turn + 6].scrapes.first_where(scrape => scrape.turn > turn)
         is_too_late = next is some(scrape) and scrape.turn > last
         expect lookout(voyages[turn]) == if is_too_late { none } else { next }
+        plotted = Plot(voyages[turn], 3, all_rest).end().scrapes
+        expect lookout(voyages[turn]) == plotted.first_where(scrape => scrape.turn > turn)
         if is_too_late { too_late += 1 } else if next?.damage() == 0 { brushes += 1 }
       }
     }
