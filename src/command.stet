@@ -36,17 +36,9 @@ pub fn parse(line: [u8]) -> Command? fails Refusal {
     ["join", ..] => fail Refusal.usage("join SHIP NAME")
     ["rejoin", ship, key] => :rejoin(parse_name(ship), key)
     ["rejoin", ..] => fail Refusal.usage("rejoin SHIP KEY")
-    ["start"] => :start(:quay, false)
-    ["start", "blind"] => :start(:quay, true)
-    ["start", name] if Harbor.from_name(name) is some(harbor) => :start(harbor, false)
-    ["start", name, "blind"] if Harbor.from_name(name) is some(harbor) => :start(harbor, true)
-    ["start", ..] => fail Refusal.usage(
-      "start quay, start mole or start dock, with blind at the end for a blind game"
-    )
-    ["push", ..] => :order(parse_work(:push, words[1..]))
-    ["pull", ..] => :order(parse_work(:pull, words[1..]))
-    ["rest"] => :order(:rest)
-    ["change", ..] => :change(parse_order(words[1..]) else fail Refusal.usage("change ORDER"))
+    ["start", ..] => parse_start(words[1..])
+    ["change", ..] =>
+      :change(parse_order(words[1..]) catch _ { fail Refusal.usage("change ORDER") })
     ["chart"] => :chart
     ["plot"] => :plot_own_order
     ["plot", ..] => :plot(parse_plan("plot", words[1..]))
@@ -56,8 +48,16 @@ pub fn parse(line: [u8]) -> Command? fails Refusal {
     ["say", ..] => :say(text["say".size..].trim())
     ["help"] => :help
     ["quit"] => :quit
-    else => fail Refusal.unknown_command
+    else => :order(parse_order(words))
   }
+}
+
+fn parse_start(words: [Str]) -> Command {
+  is_blind = words is [.., "blind"]
+  named = if is_blind { words[..words.size - 1] } else { words }
+  if named.is_empty() { return :start(:quay, is_blind) }
+  if named is [name] and Harbor.from_name(name) is some(harbor) { return :start(harbor, is_blind) }
+  fail Refusal.usage("start quay, start mole or start dock, with blind at the end for a blind game")
 }
 
 fn parse_plan(verb: Str, words: [Str]) -> Plan {
@@ -66,7 +66,7 @@ fn parse_plan(verb: Str, words: [Str]) -> Plan {
   for turn in words.split_where(word => word == "then") {
     var orders = List<Order>()
     for order in turn.join(" ").split(',') {
-      orders.push(parse_order(order.words().list()) else fail usage)
+      orders.push(parse_order(order.words().list()) catch _ { fail usage })
     }
 
     turns.push(orders)
@@ -75,12 +75,12 @@ fn parse_plan(verb: Str, words: [Str]) -> Plan {
   Plan.of(turns) else fail usage
 }
 
-fn parse_order(words: [Str]) -> Order? {
+fn parse_order(words: [Str]) -> Order {
   match words {
-    ["push", ..] => parse_work(:push, words[1..]) catch _ { none }
-    ["pull", ..] => parse_work(:pull, words[1..]) catch _ { none }
+    ["push", ..] => parse_work(:push, words[1..])
+    ["pull", ..] => parse_work(:pull, words[1..])
     ["rest"] => :rest
-    else => none
+    else => fail Refusal.unknown_command
   }
 }
 
