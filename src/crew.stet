@@ -183,21 +183,21 @@ pub fn Crew.leave(
   // What becomes of the game depends on the other captains.
   claim if old @game is some(game) {
     own = (old self).seat_of(client)
-    if departure is :quit and have_others_quit(game, own) {
-      // All have quit, so it's forgotten.
-      @game is none and @captains.is_empty() and @ending == old @ending
-    } else if are_others_away(game, own) {
-      // She doesn't move with nobody there, and it's kept for whoever comes back.
-      @captains == old @captains and @is_deserted() and @has_kept(game, now)
-    } else if are_others_ready(game, own) {
-      // Those who stay aren't kept waiting for this captain.
-      not @is_deserted()
-        and @has_played(game.voyage, game.sealed_orders(), (old self).names(), now, result)
-    } else {
-      // Nor is the turn played without one of them.
+    if not are_others_ready(game, own) {
+      // One of them has yet to give an order, and the turn isn't played without it.
       not @is_deserted()
         and @is_waiting(game.voyage, game.sealed_orders())
         and result == @tell_all("{(old @captains)[own].name} has left.\n")
+    } else if departure is :quit and have_others_quit(game, own) {
+      // All have quit, so the game is forgotten.
+      @game is none and @captains.is_empty() and @ending == old @ending
+    } else if are_others_away(game, own) {
+      // Nobody is left, so she doesn't move, and the game is kept for whoever comes back.
+      @captains == old @captains and @is_deserted() and @has_kept(game, now)
+    } else {
+      // Those who stay are ready, and aren't kept waiting for this captain.
+      not @is_deserted()
+        and @has_played(game.voyage, game.sealed_orders(), (old self).names(), now, result)
     }
   } else {
     @game is none

@@ -30,7 +30,7 @@ spec fn are_others_ready(game: Game, seat: Int) -> Bool {
 }
 
 spec fn are_others_away(game: Game, seat: Int) -> Bool {
-  every other, presence in game.presences() { other == seat or presence is not :here }
+  every other in 0..game.seat_count() { other == seat or game.is_away(other) }
 }
 
 spec fn have_others_quit(game: Game, seat: Int) -> Bool {

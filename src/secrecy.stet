@@ -71,14 +71,19 @@ pub fn commands_tell_nothing(
     :change(order) =>
       reply(() => one.change_order(client, order)) == reply(() => other.change_order(client, order))
     :chart => reply(() => one.chart(client)) == reply(() => other.chart(client))
-    :plot(plan) => reply(() => one.plot(client, plan)) == reply(() => other.plot(client, plan))
+    :plot(plan) => return plotting_tells_nothing(one, other, secret, client, plan)
     :plot_own_order => return plotting_own_order_tells_nothing(one, other, secret, client)
     :show(plan) => return showing_tells_nothing(one, other, secret, client, plan)
     :say(text) => reply(() => one.say(client, text)) == reply(() => other.say(client, text))
     :help => true
   }
 
+  prove one.differs_only_in_orders(other, secret)
   proof same_roll_call(one, other, secret)
+  prove if command is :change(_) { is_same }
+  prove if command is :chart { is_same }
+  prove if command is :say(_) { is_same }
+  prove if command is :join(_, _) | :start(_, _) { is_same }
   proof_only(is_same and one.differs_only_in_orders(other, secret))
 }
 
@@ -103,6 +108,22 @@ fn ordering_tells_nothing(
   spec plays_turn = is_last and told is :told(_) and other_told is :told(_)
   proof same_roll_call(one, other, secret)
   proof_only(plays_turn or (told == other_told and one.differs_only_in_orders(other, secret)))
+}
+
+// A typed plan is plotted alike, even for a captain whose own order differs.
+fn plotting_tells_nothing(
+  one: Crew,
+  other: Crew,
+  secret: [Size],
+  client: ClientId,
+  plan: Plan,
+) -> ProofOnly<Bool> fails nothing {
+  proved require one.differs_only_in_orders(other, secret)
+  claim result
+
+  told = reply(() => one.plot(client, plan))
+  other_told = reply(() => other.plot(client, plan))
+  proof_only(told == other_told)
 }
 
 // A bare plot may show a captain their own order, but it's sent to nobody else.
@@ -156,6 +177,11 @@ fn leaving_tells_nothing(
   claim result
 
   spec plays_turn = one.waits_for_nobody_but(client)
+  seat = one.seat_of(client)
+  other_seat = other.seat_of(client)
+  prove seat == other_seat
+  prove plays_turn or (one.game is some(game) and not are_others_ready(game, seat))
+  prove plays_turn or (other.game is some(game) and not are_others_ready(game, seat))
   told = one.leave(client, departure, now)
   other_told = other.leave(client, departure, now)
   prove plays_turn or not (one.is_deserted() or other.is_deserted())
@@ -178,6 +204,8 @@ fn rejoining_tells_nothing(
   told = reply(() => one.rejoin(client, key, now))
   other_told = reply(() => other.rejoin(client, key, now))
   prove (told is :told(_)) == (other_told is :told(_))
+  prove (told is :told(:aboard(_, _))) == (other_told is :told(:aboard(_, _)))
+  prove if told is :told(:ashore(_)) { told == other_told }
   prove if told is :told(:aboard(_, replaced)) and other_told is :told(:aboard(_, other_replaced)) {
     replaced == other_replaced
   }
