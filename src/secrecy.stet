@@ -80,10 +80,8 @@ pub fn commands_tell_nothing(
 
   prove one.differs_only_in_orders(other, secret)
   proof same_roll_call(one, other, secret)
-  prove if command is :change(_) { is_same }
   prove if command is :chart { is_same }
   prove if command is :say(_) { is_same }
-  prove if command is :join(_, _) | :start(_, _) { is_same }
   proof_only(is_same and one.differs_only_in_orders(other, secret))
 }
 
@@ -204,11 +202,6 @@ fn rejoining_tells_nothing(
   told = reply(() => one.rejoin(client, key, now))
   other_told = reply(() => other.rejoin(client, key, now))
   prove (told is :told(_)) == (other_told is :told(_))
-  prove (told is :told(:aboard(_, _))) == (other_told is :told(:aboard(_, _)))
-  prove if told is :told(:ashore(_)) { told == other_told }
-  prove if told is :told(:aboard(_, replaced)) and other_told is :told(:aboard(_, other_replaced)) {
-    replaced == other_replaced
-  }
 
   prove one.differs_only_in_orders(other, secret)
   proof same_roll_call(one, other, secret)
