@@ -30,6 +30,12 @@ type Step =
   | plot_own_order(Player)
   | show(Player)
 
+const full_ahead: Step = :all_order(:work(:push, :k, 3))
+
+// From turn 1 at the quay, this holes her with turns to spare, as even one tug does it in 11.
+// Orders that come after the end are refused.
+const wreck: List<Step> = List.filled(14, full_ahead)
+
 // Five players of one ship, with all that each has been told.
 type Party {
   state: State,
@@ -113,6 +119,10 @@ fn Party.act(edit self, step: Step) {
   @read_outboxes()
 }
 
+fn Party.act_out(edit self, steps: [Step]) {
+  for step in steps { @act(step) }
+}
+
 fn Party.read_outboxes(edit self) {
   for player in 0..5 { @told[player].add(@state.take_outbox(@ids[player]).text) }
 }
@@ -127,6 +137,25 @@ fn Party.hear(edit self, step: Step) -> List<Text> {
   sizes = @told.map(text => text.size)
   @act(step)
   List.filled_by(5, player => "{@told[player][sizes[player]..]}")
+}
+
+// A copy to try things on, whose players have been told nothing so far.
+fn Party.probe(self) -> Party { Party { ..self, told: List.filled(5, "") } }
+
+// What each player would be told because of a command.
+fn Party.answers(self, sender: Player, command: Command) -> List<Text> {
+  var probe = @probe()
+  probe.run(sender, command)
+  probe.read_outboxes()
+  probe.told
+}
+
+// What a new connection would be told if it rejoined with this key.
+fn Party.welcome(self, key: Str) -> Text {
+  var probe = @probe()
+  probe.ids[0] = probe.state.connect()
+  probe.read_outboxes()
+  probe.answers(0, :rejoin("hesper", key))[0]
 }
 
 // In one world I give `mine`, and rest if it's refused. In the other I rest, and then try to change
@@ -169,7 +198,7 @@ test "until a turn is played, nothing that others can see depends on my order" (
   steps: List<Step>,
 ) {
   var party = Party(harbor, size, turns)
-  for step in history.first_items(5) { party.act(step) }
+  party.act_out(history.first_items(5))
   expect_order_is_secret(party, me % size, mine, other, steps.first_items(40))
 }
 
@@ -237,17 +266,9 @@ test "whatever would replace my order does nothing if it comes a turn late" (
   }
 }
 
-// What each player would be told because of a command.
-fn Party.answers(self, sender: Player, command: Command) -> List<Text> {
-  var probe = Party { ..self, told: List.filled(5, "") }
-  probe.run(sender, command)
-  probe.read_outboxes()
-  probe.told
-}
-
 test "a key is told to its own captain and nobody else" (size: CrewSize, steps: List<Step>) {
   var party = Party(size: size)
-  for step in steps.first_items(40) { party.act(step) }
+  party.act_out(steps.first_items(40))
   for owner in 0..size {
     key = party.key_of(owner)
     for player in 0..5 { expect party.told[player].contains(key) == (player == owner) }
@@ -260,7 +281,7 @@ test "whoever comes and goes, the radio's holder can speak and a game never stal
   var party = Party()
   for step in steps.first_items(40) {
     party.act(step)
-    var probe = Party { ..party, told: List.filled(5, "") }
+    var probe = party.probe()
     for player in 0..5 { probe.act(:chart(player)) }
     if not probe.told.any(text => text.contains("=== Turn")) { continue }
 
@@ -274,7 +295,7 @@ test "whoever comes and goes, the radio's holder can speak and a game never stal
     }
   }
 
-  for step in [Step.all_drop, :wait(10), :join(0), :drop(0)] { party.act(step) }
+  party.act_out([:all_drop, :wait(10), :join(0), :drop(0)])
   expect party.state.crews.is_empty() and party.state.deserted.is_empty()
 }
 
@@ -305,7 +326,7 @@ test "nobody hears from a connection that has been sent away, and it changes not
 ) {
   var party = Party(size: 4), tx = Tx.for_test()
   if not is_under_way {
-    for step in [Step.all_drop, :wait(10)] { party.act(step) }
+    party.act_out([:all_drop, :wait(10)])
     for player in 0..4 { party.act(:join(player)) }
   }
 
@@ -364,14 +385,9 @@ test "a game that all have quit doesn't crowd out a kept one" {
   expect party.state.crews.has("early-0") and not party.state.crews.has("hesper")
 }
 
-fn Party.wreck(edit self) {
-  while not @hear(:all_order(:work(:push, :k, 3))).any(text => text.contains("=== The end ===")) {}
-}
-
 test "a kept ending counts as one of the 1,000, and reading it doesn't save it" {
   var party = Party()
-  party.wreck()
-  party.act(:all_drop)
+  party.act_out(wreck + [:all_drop])
   party.desert_ships("later", 999)
   expect party.hear(:rejoin(0))[0].contains("=== The end ===")
   party.desert_ships("last", 1)
@@ -380,10 +396,10 @@ test "a kept ending counts as one of the 1,000, and reading it doesn't save it" 
 
 test "an ending that has lapsed doesn't crowd out a game that was deserted before it" {
   var party = Party()
-  party.wreck()
-  for step in [Step.drop(2), :wait(9)] { party.act(step) }
+  party.act_out(wreck + [:drop(2), :wait(9)])
+  expect party.told[0].contains("=== The end ===")
   party.desert_ships("early", 1)
-  for step in [Step.all_drop, :wait(1)] { party.act(step) }
+  party.act_out([:all_drop, :wait(1)])
   party.desert_ships("later", 999)
   expect party.state.crews.has("early-0") and not party.state.crews.has("hesper")
 }
@@ -531,19 +547,14 @@ fn Model.welcome(self, player: Player) -> Text {
   "{text}\n=== Turn {voyage.turns_played + 1} ===\n{back.view(player)}"
 }
 
-// What a new connection would be told if it rejoined with this key.
-fn Party.welcome(self, key: Str) -> Text {
-  var probe = Party { ..self, told: List.filled(5, "") }
-  probe.ids[0] = probe.state.connect()
-  probe.read_outboxes()
-  probe.answers(0, :rejoin("hesper", key))[0]
-}
-
 // Returns all that the first player was told.
 fn expect_model_agrees(harbor: Harbor, size: CrewSize, steps: [Step]) -> Text {
   var party = Party(harbor, size), model = Model {}
   for player in 0..size { model.act(:join(player)) }
   model.act(:start(0, harbor))
+
+  // A step's news is expected by just those who are here after it. But partway through `all_drop`
+  // a turn may be played, and heard by players who then go. So each drop is a step of its own.
   drops = List.filled_by(5, player => Step.drop(player))
   for step in steps.flat_map(step => if step is :all_drop { drops } else { [step] }) {
     model.news.clear()
@@ -584,22 +595,20 @@ test "they agree after a blip, whatever came before it and however long it lasts
 test "they agree on who gets an ending, whoever missed it and whatever follows" (
   size: CrewSize,
   absent: List<Player>,
-  between: List<Step>,
+  meanwhile: List<Step>,
   after: List<Step>,
 ) {
-  wreck = List.filled(14, Step.all_order(:work(:push, :k, 3)))
   drops = absent.first_items(2).map(player => Step.drop(player))
-  steps = drops + wreck + between.first_items(8) + wreck + after.first_items(8)
+  steps = drops + wreck + meanwhile.first_items(8) + wreck + after.first_items(8)
   _ = expect_model_agrees(:quay, size, steps + [:wait(5), :all_drop, :wait(4), :wait(1)])
 }
 
 test "they agree on who gets an ending once the next game has started" (
   size: CrewSize,
-  between: List<Step>,
+  meanwhile: List<Step>,
   after: List<Step>,
 ) {
-  wreck = List.filled(14, Step.all_order(:work(:push, :k, 3)))
-  steps = wreck + between.first_items(4) + [:start(0, :quay)] + after.first_items(8)
+  steps = wreck + meanwhile.first_items(4) + [:start(0, :quay)] + after.first_items(8)
   _ = expect_model_agrees(:quay, size, steps + [:wait(9), :wait(1)])
 }
 
@@ -609,9 +618,9 @@ test "they agree when everyone who's left quits, however the others went" (
   before: List<Step>,
   after: List<Step>,
 ) {
-  wreck = List.filled(if has_ending { 14 } else { 0 }, Step.all_order(:work(:push, :k, 3)))
+  first_game: List<Step> = if has_ending { wreck } else { [] }
   quits = List.filled_by(5, player => Step.quit(player))
-  steps = wreck + [:start(0, :quay)] + before.first_items(6) + quits + after.first_items(4)
+  steps = first_game + [:start(0, :quay)] + before.first_items(6) + quits + after.first_items(4)
   _ = expect_model_agrees(:quay, size, steps + [:join(4)])
 }
 
@@ -638,12 +647,11 @@ test "only the way that each captain last left decides whether a game is kept" {
 
 test "they agree in a blind game, through a blip and into the next game" (
   size: CrewSize,
-  between: List<Step>,
+  meanwhile: List<Step>,
 ) {
-  ahead = List.filled(2, Step.all_order(:work(:push, :k, 3)))
-  wreck = List.filled(14, Step.all_order(:work(:push, :k, 3)))
+  ahead = List.filled(2, full_ahead)
   blip: List<Step> = [:all_drop, :wait(9), :rejoin(1), :rejoin(0), :rejoin(2)]
-  blind = wreck + [:start_blind(0, :mole)] + ahead + blip + between.first_items(8)
+  blind = wreck + [:start_blind(0, :mole)] + ahead + blip + meanwhile.first_items(8)
   _ = expect_model_agrees(:quay, size, blind + wreck + [:start(0, :mole)] + ahead)
 }
 
@@ -676,7 +684,7 @@ test "a plot changes nothing, and reaches the others only if the radio's holder 
   plan: Plan,
 ) {
   var party = Party(size: size)
-  for step in steps.first_items(10) { party.act(step) }
+  party.act_out(steps.first_items(10))
   charts = List.filled_by(5, player => party.answers(player, :chart)[player])
   plot: Command = if plan.is_empty() { :plot_own_order } else { :plot(plan) }  // As it's typed.
   for me in 0..5 {
@@ -714,7 +722,7 @@ fn one_each(jobs: [Job], size: CrewSize) -> List<Job> {
   kept
 }
 
-fn between(text: Str, start: Str, end: Str) -> Text {
+fn text_between(text: Str, start: Str, end: Str) -> Text {
   (text.cut_text(start).1 else panic("{start} is missing")).cut_text(end).0
 }
 
@@ -737,8 +745,8 @@ fn Party.play_out(edit self, first_turn: Int, turns: [List<Job>]) -> Text {
 
     told = @told[0][from..]
     words = jobs.map(job => job.order.words()).join(", ")
-    slide = between(told, "Slide  ", " m/turn")
-    swing = between(told, "Swing  ", "\n").replace(" deg/turn", "")
+    slide = text_between(told, "Slide  ", " m/turn")
+    swing = text_between(told, "Swing  ", "\n").replace(" deg/turn", "")
     expected.add("Turn {turn}: {if jobs.is_empty() { "rest" } else { words }}. ")
     expected.add("Slide {slide}, swing {swing}.\n")
     for scrape in told.lines().filter_map(line => line.strip_prefix("Scrape! ")) {
@@ -765,7 +773,8 @@ fn expect_plot_is_true(party: Party, turns: [List<Job>]) {
   if not now.contains("=== Turn ") { return }
   plotted = party.answers(0, :plot(turns.map(jobs => jobs.map(job => job.order))))[0]
   var crew = copy party
-  expected = crew.play_out(between(now, "=== Turn ", " ").to_int() else panic("no turn"), turns)
+  expected =
+    crew.play_out(text_between(now, "=== Turn ", " ").to_int() else panic("no turn"), turns)
   expect plotted.lines().size == expected.lines().size
   for at, line in expected.lines() {
     drawn = plotted.lines()[at]
