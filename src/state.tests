@@ -1,162 +1,15 @@
-import clock { FakeClock, FakeRandom }
 import ./chart
 import ./harbor { Harbor }
+import ./party { CrewSize, Minutes, Party, Player, Step, Turns, full_ahead, wreck }
 import ./pilot
 import ./plot { Plan, all_rest }
 import ./tug { Order, Spot }
 import ./voyage { Voyage }
 
-type Player = Int where 0 <= it < 5
-type CrewSize = Int where 3 <= it <= 5
-type Turns = Int where 0 <= it <= 20
-type Minutes = Int where 1 <= it <= 10
-
-type Step =
-  | join(Player)
-  | rejoin(Player)
-  | reconnect(Player)  // Rejoins while the old connection is still open.
-  | drop(Player)
-  | quit(Player)
-  | all_drop
-  | wait(Minutes)
-  | start(Player, Harbor)
-  | start_blind(Player, Harbor)
-  | order(Player, Order)
-  | change(Player, Order)
-  | all_order(Order)
-  | say(Player)
-  | chart(Player)
-  | plot(Player, Plan)
-  | plot_own_order(Player)
-  | show(Player)
-
-const full_ahead: Step = :all_order(:work(:push, :k, 3))
-
-// From turn 1 at the quay, this holes her with turns to spare, as even one tug does it in 11.
-// Orders that come after the end are refused.
-const wreck: List<Step> = List.filled(14, full_ahead)
-
-// Five players of one ship, with all that each has been told.
-type Party {
-  state: State,
-  ids: List<ClientId>,
-  told: List<Text>,
-  commands_run: u64 = 0,
-  minutes: Int = 0,
-}
-
-// The first few have started a game, and let her drift for some turns, which takes her near piers.
-fn Party.new(harbor: Harbor = :quay, size: CrewSize = 3, turns: Turns = 0) -> Party {
-  var state = State {}
-  ids = List.filled_by(5, _ => state.connect())
-  var party = Party { state, ids, told: List.filled(5, "") }
-  for player in 0..size { party.act(:join(player)) }
-  party.act(:start(0, harbor))
-  for _ in 0..turns { party.act(:all_order(:rest)) }
-  party
-}
-
-fn Party.run(edit self, player: Player, command: Command) {
-  var tx = Tx.for_test(), draft = copy @state
-  @commands_run += 1
-
-  // Two parties that have run as many commands make the same keys.
-  with Random = FakeRandom { seed: @commands_run }, Clock = clock_at(@minutes) {
-    draft.run(edit tx, @ids[player], command) catch refusal {
-      @told[player].add(refusal.line())
-      return
-    }
-  }
-
-  @state = draft
-}
-
-fn Party.drop(edit self, player: Player) {
-  @read_outboxes()  // An earlier drop in the same step may have played a turn.
-  @disconnect(@ids[player])
-  @ids[player] = @state.connect()
-}
-
-fn Party.disconnect(edit self, id: ClientId) {
-  var tx = Tx.for_test()
-  with Clock = clock_at(@minutes) { @state.disconnect(edit tx, id) }
-}
-
-fn clock_at(minutes: Int) -> FakeClock {
-  FakeClock { passed: (1m * minutes).micros(), frozen: true }
-}
-
-fn Party.act(edit self, step: Step) {
-  match step {
-    :join(player) => @run(player, :join("hesper", "p{player}"))
-    :rejoin(player) => @run(player, :rejoin("hesper", @key_of(player)))
-    :reconnect(player) => {
-      stale = replace(edit @ids[player], @state.connect())
-      @run(player, :rejoin("hesper", @key_of(player)))
-      @disconnect(stale)
-    }
-    :drop(player) => @drop(player)
-    :quit(player) => {
-      @run(player, :quit)
-      @drop(player)
-    }
-    :all_drop => for player in 0..5 { @drop(player) }
-    :wait(minutes) => @minutes += minutes
-    :start(player, harbor) => @run(player, :start(harbor, false))
-    :start_blind(player, harbor) => @run(player, :start(harbor, true))
-    :order(player, order) => @run(player, :order(order))
-    :change(player, order) => @run(player, :change(order))
-    :all_order(order) => {
-      for player in 0..5 { @run(player, :order(order)) }
-    }
-    :say(player) => @run(player, :say("over"))
-    :chart(player) => @run(player, :chart)
-    :plot(player, plan) => @run(player, :plot(plan))
-    :plot_own_order(player) => @run(player, :plot_own_order)
-    :show(player) => @run(player, :show(all_rest))
-  }
-
-  @read_outboxes()
-}
-
-fn Party.act_out(edit self, steps: [Step]) {
-  for step in steps { @act(step) }
-}
-
-fn Party.read_outboxes(edit self) {
-  for player in 0..5 { @told[player].add(@state.take_outbox(@ids[player]).text) }
-}
-
-fn Party.key_of(self, player: Player) -> Text {
-  advice = @told[player].lines().last_where(line => line.contains("rejoin hesper")) else return ""
-  advice.last_bytes(32)
-}
-
-// Takes a step, and returns what each player was told because of it.
-fn Party.hear(edit self, step: Step) -> List<Text> {
-  sizes = @told.map(text => text.size)
-  @act(step)
-  List.filled_by(5, player => "{@told[player][sizes[player]..]}")
-}
-
-// A copy to try things on, whose players have been told nothing so far.
-fn Party.probe(self) -> Party { Party { ..self, told: List.filled(5, "") } }
-
-// What each player would be told because of a command.
-fn Party.answers(self, sender: Player, command: Command) -> List<Text> {
-  var probe = @probe()
-  probe.run(sender, command)
-  probe.read_outboxes()
-  probe.told
-}
-
-// What a new connection would be told if it rejoined with this key.
-fn Party.welcome(self, key: Str) -> Text {
-  var probe = @probe()
-  probe.ids[0] = probe.state.connect()
-  probe.read_outboxes()
-  probe.answers(0, :rejoin("hesper", key))[0]
-}
+// These give other modules' tests what they need of a State's private fields.
+pub fn empty_state() -> State { State {} }
+pub fn crew_of(state: State, ship: Str) -> Crew? { state.crews.get(ship) }
+pub fn has_no_ships(state: State) -> Bool { state.crews.is_empty() and state.deserted.is_empty() }
 
 // In one world I give `mine`, and rest if it's refused. In the other I rest, and then try to change
 // that to `other`.
@@ -262,7 +115,7 @@ test "whatever would replace my order does nothing if it comes a turn late" (
       expect other == me or after.told[other] == too_late.told[other]
     }
 
-    expect after.state.crews.at("hesper") == too_late.state.crews.at("hesper")
+    expect after.crew() is some(crew) and crew == too_late.crew()
   }
 }
 
@@ -296,7 +149,7 @@ test "whoever comes and goes, the radio's holder can speak and a game never stal
   }
 
   party.act_out([:all_drop, :wait(10), :join(0), :drop(0)])
-  expect party.state.crews.is_empty() and party.state.deserted.is_empty()
+  expect has_no_ships(party.state)
 }
 
 // After each step, everyone tries to speak.
@@ -704,7 +557,7 @@ test "a plot changes nothing, and reaches the others only if the radio's holder 
     var after = copy party
     after.run(me, plot)
     after.run(me, :show(plan))
-    expect after.state.crews.get("hesper") == party.state.crews.get("hesper")
+    expect after.crew() == party.crew()
   }
 }
 
