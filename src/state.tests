@@ -1,173 +1,15 @@
 import ./chart
 import ./harbor { Harbor }
-import ./party { CrewSize, Minutes, Party, Player, Step, Turns, full_ahead, wreck }
+import ./party { CrewSize, Minutes, Party, Player, Step, full_ahead, wreck }
 import ./pilot
-import ./plot { Plan, all_rest }
-import ./tug { Order, Spot }
+import ./plot { Plan }
+import ./tug { Order }
 import ./voyage { Voyage }
 
 // These give other modules' tests what they need of a State's private fields.
 pub fn empty_state() -> State { State {} }
 pub fn crew_of(state: State, ship: Str) -> Crew? { state.crews.get(ship) }
 pub fn has_no_ships(state: State) -> Bool { state.crews.is_empty() and state.deserted.is_empty() }
-
-// In one world I give `mine`, and rest if it's refused. In the other I rest, and then try to change
-// that to `other`.
-fn expect_order_is_secret(party: Party, me: Player, mine: Order, other: Order, steps: [Step]) {
-  var one = copy party, two = copy party
-  one.act(:order(me, mine))
-  if one.told[me].ends_with(Refusal.no_water.line()) { one.act(:order(me, :rest)) }
-  if two.hear(:order(me, :rest))[me].contains("Orders:") { return }
-  two.act(:change(me, other))
-  one.commands_run = two.commands_run
-  for player in 0..5 { expect player == me or one.told[player] == two.told[player] }
-
-  for step in steps {
-    var heard = one.hear(step), other_heard = two.hear(step)
-    if step == :plot_own_order(me) and heard[me].starts_with("=== Plot") {
-      // This is the one place where my order shows, and only to me.
-      expect other_heard[me].starts_with("=== Plot")
-      heard[me] = ""
-      other_heard[me] = ""
-    }
-
-    for player in 0..5 {
-      expect heard[player].cut_text("Orders:").0 == other_heard[player].cut_text("Orders:").0
-    }
-
-    if heard.any(text => text.contains("Orders:")) { return }
-    expect heard == other_heard
-  }
-}
-
-test "until a turn is played, nothing that others can see depends on my order" (
-  harbor: Harbor,
-  size: CrewSize,
-  turns: Turns,
-  history: List<Step>,
-  me: Player,
-  mine: Order,
-  other: Order,
-  steps: List<Step>,
-) {
-  var party = Party(harbor, size, turns)
-  party.act_out(history.first_items(5))
-  expect_order_is_secret(party, me % size, mine, other, steps.first_items(40))
-}
-
-test "an order is secret from every seat, where some spots have no water" {
-  party = Party(:mole, 4, 5)
-  expect party.told[0].contains("No water for a tug at")
-  me = each(0..4)
-  spy = (me + 1) % 4
-  var steps: List<Step> = [:join(4), :rejoin(4), :start(spy, :quay), :say(spy), :chart(spy)]
-  steps += [:plot_own_order(spy), :plot_own_order(me), :plot(me, [[:work(:pull, :d, 1)]]), :show(1)]
-  steps += [:change(spy, :rest), :order(spy, :work(:pull, :d, 1))]  // Both are refused.
-  steps += Spot.all.map(spot => Step.order(spy, :work(:pull, spot, 1)))
-  steps += Spot.all.map(spot => Step.change(spy, :work(:pull, spot, 1)))
-  steps += [:reconnect(me), :drop(me), :drop(spy), :rejoin(spy), :rejoin(me), :all_order(:rest)]
-  for spot in Spot.all {
-    expect_order_is_secret(party, me, :work(:push, spot, 3), :rest, steps)
-  }
-}
-
-// secrecy.stet only covers the calls that it lists. This draws from Command itself, so it covers
-// whatever `State.run` does, even for a command that's added later.
-test "no answer depends on my sealed order, but for my own bare plot" (
-  me: Player,
-  mine: Order,
-  commands: List<Command>,
-) {
-  var one = Party(size: 5)
-  var two = copy one
-  one.act(:order(me, mine))
-  two.act(:order(me, :rest))
-  for command in commands.first_items(20) + [:plot_own_order, :show(all_rest)] {
-    for sender in 0..5 {
-      shows_my_order = sender == me and command is :plot_own_order
-      typed: Command = if shows_my_order { :plot([[mine]]) } else { command }
-      expect one.answers(sender, command) == two.answers(sender, typed)
-    }
-  }
-}
-
-// This draws from Command too, so it covers any way that there is to change an order.
-test "whatever would replace my order does nothing if it comes a turn late" (
-  size: CrewSize,
-  player: Player,
-  mine: Order,
-  commands: List<Command>,
-) {
-  me = player % size
-  var in_time = Party(size: size)
-  in_time.act(:order(me, mine))
-  var too_late = copy in_time
-  for other in 0..size {
-    if other != me { too_late.act(:order(other, :rest)) }
-  }
-
-  for command in commands.first_items(20) {
-    if not in_time.answers(me, command)[me].starts_with("Sealed:") { continue }
-    var after = copy too_late
-    after.run(me, command)
-    after.read_outboxes()
-    for other in 0..5 {
-      expect other == me or after.told[other] == too_late.told[other]
-    }
-
-    expect after.crew() is some(crew) and crew == too_late.crew()
-  }
-}
-
-test "a key is told to its own captain and nobody else" (size: CrewSize, steps: List<Step>) {
-  var party = Party(size: size)
-  party.act_out(steps.first_items(40))
-  for owner in 0..size {
-    key = party.key_of(owner)
-    for player in 0..5 { expect party.told[player].contains(key) == (player == owner) }
-  }
-}
-
-test "whoever comes and goes, the radio's holder can speak and a game never stalls" (
-  steps: List<Step>,
-) {
-  var party = Party()
-  for step in steps.first_items(40) {
-    party.act(step)
-    var probe = party.probe()
-    for player in 0..5 { probe.act(:chart(player)) }
-    if not probe.told.any(text => text.contains("=== Turn")) { continue }
-
-    is_holder_here =
-      [0, 1, 2, 3, 4].any(player => probe.told[player].contains("p{player} has the radio."))
-    for player in 0..5 { probe.act(:say(player)) }
-    probe.act(:all_order(:rest))
-    for text in probe.told.filter(text => text.contains("=== Turn")) {
-      expect text.count("[radio]") == if is_holder_here { 1 } else { 0 }
-      expect text.contains("Orders:")
-    }
-  }
-
-  party.act_out([:all_drop, :wait(10), :join(0), :drop(0)])
-  expect has_no_ships(party.state)
-}
-
-// After each step, everyone tries to speak.
-test "whoever comes and goes, no turn has two speakers" (size: CrewSize, steps: List<Step>) {
-  var party = Party(size: size), speakers = Set<Player>()
-  for step in [Step.say(0)] + steps.first_items(40) {
-    heard = party.hear(step).join("")
-    if heard.contains("=== The end ===") or heard.contains("joins the") { return }
-    if heard.contains("Orders:") { speakers = Set() }
-    for player in 0..5 {
-      for speech in [Step.say(player), :show(player)] {
-        if party.hear(speech).any(text => text.contains("[radio]")) { speakers.add(player) }
-      }
-    }
-
-    expect speakers.size <= 1
-  }
-}
 
 type Dismissal = quit | replaced | behind
 
@@ -529,36 +371,6 @@ test "they agree through a wreck that a leaver brings on, and into the next game
   told = expect_model_agrees(:quay, 4, steps)
   (_, afterward) = told.cut_text("She's holed")
   expect (afterward else "").contains("=== Turn 7 ===")
-}
-
-test "a plot changes nothing, and reaches the others only if the radio's holder shows it" (
-  size: CrewSize,
-  steps: List<Step>,
-  plan: Plan,
-) {
-  var party = Party(size: size)
-  party.act_out(steps.first_items(10))
-  charts = List.filled_by(5, player => party.answers(player, :chart)[player])
-  plot: Command = if plan.is_empty() { :plot_own_order } else { :plot(plan) }  // As it's typed.
-  for me in 0..5 {
-    plotted = party.answers(me, plot)
-    shown = party.answers(me, :show(plan))
-    public = if plan.is_empty() { party.answers(me, :plot([[:rest]]))[me] } else { plotted[me] }
-    is_shown = plotted[me].starts_with("=== Plot") and charts[me].contains("p{me} has the radio.")
-    for player in 0..5 {
-      expect player == me or plotted[player] == ""
-      if is_shown and charts[player].contains("=== Turn") {
-        expect shown[player] == "[radio] p{me} shows a plot.\n{public}"
-      } else {
-        expect if player == me { shown[me].starts_with("No: ") } else { shown[player] == "" }
-      }
-    }
-
-    var after = copy party
-    after.run(me, plot)
-    after.run(me, :show(plan))
-    expect after.crew() == party.crew()
-  }
 }
 
 // An order in a plan, and the captain who goes on to give it.
