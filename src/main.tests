@@ -4,36 +4,9 @@ import server/scenarios { checkpoint, close, send_sigterm, wait, write_bytes }
 import ./harbor { Harbor }
 import ./help
 import ./pilot
-
-fn with_server(scenario: fn()) {
-  scenarios.run(main, settings: ["--listen", "127.0.0.1:8090"], scenario)
-}
-
-// Sends text on the named connection, which stays open, and returns what arrives within a second.
-fn send(connection: Str, text: Str) -> Text {
-  write_bytes(connection, text, 1s).bytes().utf8_lossy()
-}
-
-fn receive(connection: Str) -> Text { send(connection, "") }
-
-// Has each captain join on a connection of the same name, and reads all that they're told.
-fn gather(ship: Str, names: [Str]) {
-  for name in names { _ = send(name, "join {ship} {name}\n") }
-  for name in names { _ = receive(name) }
-}
-
-const trio: List<Text> = ["ann", "bob", "cy"]
-
-fn start_game(harbor: Harbor = :quay) {
-  gather("hesper", ["ann", "bob", "cy"])
-  _ = send("ann", "start {harbor.name}\n")
-  for name in trio { _ = receive(name) }
-}
-
-fn rest_for(turns: Int, names: [Text]) {
-  for _ in 0..turns {
-    for name in names { _ = send(name, "rest\n") }
-  }
+import ./scenes/players {
+  catch_up, chart_in, ending_in, gather, join, receive, rest_for, send, start_game, trio,
+  with_server, wreck,
 }
 
 test "friends gather on a ship and talk, and another ship hears nothing" with scenarios {
@@ -73,7 +46,7 @@ test "a join is refused for its form, then a game, then a name that's taken, the
     with scenarios {
   with_server(() => {
     gather("hesper", ["ann", "bob", "cy", "di", "ed"])
-    _ = receive("new")
+    catch_up(["new"])
     expect send("new", "join hesper ANN\n") == "No: that ship already has a captain of that name.\n"
     expect send("new", "join hesper flo\n") == "No: that ship already has five captains.\n"
 
@@ -209,7 +182,7 @@ test "a game needs three captains, and takes nobody new once it has started" wit
 
 test "a malformed start is told how to start a blind game too" with scenarios {
   with_server(() => {
-    gather("hesper", ["ann", "bob", "cy"])
+    gather("hesper", trio)
     for line in ["start blind mole\n", "start harbor\n"] {
       expect send("ann", line)
         == "No: type it as: start quay, start mole or start dock, with blind at the end for a blind game\n"
@@ -241,14 +214,13 @@ test "orders are secret until the last is in, and only the radio's holder speaks
 test "captains who submit at once get the same chart as those who take turns" with scenarios {
   with_server(() => {
     orders = ["push a 3\n", "pull e 2\n", "push h 1\n"]
-    gather("other", ["x", "y", "z"])
-    _ = send("x", "start\n")
+    start_game(ship: "other", names: ["x", "y", "z"])
     for seat, name in ["x", "y", "z"] { _ = send(name, orders[seat]) }
-    expected = chart_of(2, receive("x"))
+    expected = chart_in(receive("x"), "Turn 2")
 
     start_game()
     _ = simulate(only: [], () => tasks.map_index(3, seat => send(trio[seat], orders[seat])))
-    for name in trio { expect chart_of(2, send(name, "chart\n")) == expected }
+    for name in trio { expect chart_in(send(name, "chart\n"), "Turn 2") == expected }
   })
 }
 
@@ -256,11 +228,11 @@ test "a plain order counts for the turn in which it arrives" with scenarios {
   with_server(() => {
     start_game()
     _ = send("ann", "push k 3\n")
-    for name in ["bob", "cy"] { _ = send(name, "rest\n") }
+    rest_for(1, ["bob", "cy"])
     told = send("ann", "push e 3\n")
     expect told.contains("Orders: ann push K 3, bob rest, cy rest.\n")
     expect told.ends_with("Waiting for ann, bob, cy.\nSealed: push E 3.\n")
-    for name in ["bob", "cy"] { _ = send(name, "rest\n") }
+    rest_for(1, ["bob", "cy"])
     expect receive("ann").contains("Orders: ann push E 3, bob rest, cy rest.\n")
   })
 }
@@ -269,12 +241,12 @@ test "a change that comes after the last order is refused, and nobody else hears
   with_server(() => {
     start_game()
     _ = send("ann", "push a 1\n")
-    for name in ["bob", "cy"] { _ = send(name, "rest\n") }
-    for name in trio { _ = receive(name) }
+    rest_for(1, ["bob", "cy"])
+    catch_up(trio)
     expect send("ann", "change push d 3\n") == "No: you have no order to change in turn 2.\n"
     expect receive("bob") == "" and receive("cy") == ""
 
-    for name in ["bob", "cy"] { _ = send(name, "rest\n") }
+    rest_for(1, ["bob", "cy"])
     told = send("ann", "chart\n")
     expect told.contains("=== Turn 2 ===") and told.ends_with("Waiting for ann.\n")
   })
@@ -332,11 +304,6 @@ test "a change that races the last order is played in its own turn, or refused" 
   })
 }
 
-fn chart_of(turn: Int, text: Str) -> Text {
-  (_, chart) = text.cut_text("=== Turn {turn} ===")
-  (chart else panic("the turn wasn't played")).cut_text("of tide left").0
-}
-
 test "a turn doesn't wait for a captain who has left" with scenarios {
   with_server(() => {
     start_game()
@@ -358,9 +325,8 @@ test "a turn doesn't wait for a captain who has left" with scenarios {
 
 test "the radio doesn't miss a captain when its holder's leaving ends the turn" with scenarios {
   with_server(() => {
-    gather("hesper", ["ann", "bob", "cy", "di"])
-    _ = send("ann", "start\n")
-    for name in ["bob", "cy", "di"] { _ = send(name, "rest\n") }
+    start_game(names: ["ann", "bob", "cy", "di"])
+    rest_for(1, ["bob", "cy", "di"])
     _ = send("ann", "quit\n")
     told = receive("di")
     expect told.starts_with("ann has left.\nOrders: ") and told.contains("=== Turn 2 ===")
@@ -372,9 +338,8 @@ test "the radio doesn't miss a captain when its holder's leaving ends the turn" 
 
 test "the radio misses nobody when two captains quit as two give orders" with scenarios {
   with_server(() => {
-    names = ["ann", "bob", "cy", "di"]
-    gather("hesper", names)
-    _ = send("ann", "start\n")
+    names: List<Text> = ["ann", "bob", "cy", "di"]
+    start_game(names: names)
     lines = ["quit\n", "push a 1\n", "pull b 2\n", "quit\n"]
     _ = simulate(only: [], () => tasks.map_index(4, seat => send(names[seat], lines[seat])))
     told = send("cy", "chart\n")
@@ -396,13 +361,7 @@ test "a wreck ends with an account of each scrape, and the crew can play again" 
   with_server(() => {
     start_game()
     close("cy")
-    var told = ""
-    while not told.contains("=== The end ===") {
-      _ = send("ann", "push k 3\n")
-      told += send("bob", "push l 3\n")
-    }
-
-    (during, ending) = told.cut_text("=== The end ===")
+    (during, ending) = wreck().cut_text("=== The end ===")
     account = ending else ""
     expect account.contains("She's holed")
       and account.contains("ann push K 3, bob push L 3, cy rest")
@@ -417,23 +376,9 @@ test "a wreck ends with an account of each scrape, and the crew can play again" 
   })
 }
 
-// Joins, and returns the line that the captain was told to rejoin with.
-fn join_with_key(name: Str) -> Text {
-  (_, advice) = send(name, "join hesper {name}\n").cut_text("connect again and type: ")
-  "{(advice else panic("no key was given")).lines()[0]}\n"
-}
-
-// Starts a game, and returns those lines for ann, bob and cy.
-fn start_game_with_keys() -> List<Text> {
-  rejoins = trio.map(name => join_with_key(name))
-  expect not send("ann", "start\n").contains("rejoin")
-  for name in trio { _ = receive(name) }
-  rejoins
-}
-
 test "only a captain's own key gets their seat back, and they're waited for again" with scenarios {
   with_server(() => {
-    rejoin = start_game_with_keys()[2]
+    rejoin = start_game()[2]
     close("cy")
     for guess in ["hesper cy", "hesper {"0".repeat(32)}", "other 0"] {
       expect send("new", "rejoin {guess}\n").ends_with("is being held for that key.\n")
@@ -449,7 +394,7 @@ test "only a captain's own key gets their seat back, and they're waited for agai
 
 test "rejoining replaces a connection that looks open, and keeps its order" with scenarios {
   with_server(() => {
-    rejoin = start_game_with_keys()[2]
+    rejoin = start_game()[2]
     _ = send("cy", "push c 2\n")
     _ = simulate(only: [], () => tasks.map_index(2, i => send("new-{i}", rejoin)))
     reply = write_bytes("cy", "", 1s)
@@ -463,7 +408,7 @@ test "rejoining replaces a connection that looks open, and keeps its order" with
 
 test "a connection that has been replaced can't take the seat back as it closes" with scenarios {
   with_server(() => {
-    rejoins = start_game_with_keys()[2].repeat(300)
+    rejoins = start_game()[2].repeat(300)
     replies = simulate(only: [], () => tasks.map_index(2, i => write_bytes("new-{i}", rejoins, 1s)))
     expect replies.count(reply => reply.is_closed()) == 1
     expect receive("ann") == "cy is back.\ncy is back.\n"
@@ -474,8 +419,7 @@ const no_seat: Str = "No: no seat on that ship is being held for that key.\n"
 
 test "no seat is held for a captain who quits before a game" with scenarios {
   with_server(() => {
-    rejoin = trio.map(name => join_with_key(name))[2]
-    for name in trio { _ = receive(name) }
+    rejoin = gather("hesper", trio)[2]
     expect send("cy", "quit\n") == "Fair winds.\n"
     expect receive("ann") == "cy has left.\n" and receive("bob") == "cy has left.\n"
     expect send("cy-2", rejoin) == "{help.greeting}{no_seat}"
@@ -485,7 +429,7 @@ test "no seat is held for a captain who quits before a game" with scenarios {
 
 test "a rejoin can be typed in capitals, key and all" with scenarios {
   with_server(() => {
-    rejoin = start_game_with_keys()[2]
+    rejoin = start_game()[2]
     chart = send("ann", "chart\n")
     expect chart.starts_with("\n=== Turn 1 ===\n")
     close("cy")
@@ -495,7 +439,7 @@ test "a rejoin can be typed in capitals, key and all" with scenarios {
 
 test "a turn is played if all who hadn't sealed drop first, and the next is kept" with scenarios {
   with_server(() => {
-    rejoin = start_game_with_keys()[1]
+    rejoin = start_game()[1]
     _ = send("ann", "push d 3\n")
     close("bob")
     close("cy")
@@ -512,14 +456,13 @@ test "a turn is played if all who hadn't sealed drop first, and the next is kept
 
 test "a game is kept when its whole crew drops, and its turn starts afresh" with scenarios {
   with_server(() => {
-    gather("steady", ["x", "y", "z"])
-    _ = send("x", "start\n")
+    start_game(ship: "steady", names: ["x", "y", "z"])
     rest_for(3, ["x", "y", "z"])
     var steady = receive("x")
     rest_for(1, ["x", "y", "z"])
     steady += receive("x")
 
-    rejoins = start_game_with_keys()
+    rejoins = start_game()
     rest_for(3, trio)
     _ = send("ann", "push a 1\n")
     for name in trio { close(name) }
@@ -527,17 +470,17 @@ test "a game is kept when its whole crew drops, and its turn starts afresh" with
 
     wait(9m)
     told = send("ann", rejoins[0])
-    expect chart_of(4, told) == chart_of(4, steady)
+    expect chart_in(told, "Turn 4") == chart_in(steady, "Turn 4")
     expect told.ends_with("ann has the radio. Waiting for ann.\n")
     for seat in 1..3 { _ = send(trio[seat], rejoins[seat]) }
     rest_for(1, trio)
-    expect chart_of(5, receive("ann")) == chart_of(5, steady)
+    expect chart_in(receive("ann"), "Turn 5") == chart_in(steady, "Turn 5")
   })
 }
 
 test "a game is kept for 10 minutes from each time that its last captain leaves" with scenarios {
   with_server(() => {
-    rejoins = start_game_with_keys()
+    rejoins = start_game()
     for name in trio { close(name) }
     for _ in 0..each(0, 2) {
       wait(9m + 55s)
@@ -553,7 +496,7 @@ test "a game is kept for 10 minutes from each time that its last captain leaves"
 
 test "captains who come back at once are all awaited, and a stranger is kept out" with scenarios {
   with_server(() => {
-    lines = start_game_with_keys() + ["join hesper dee\n"]
+    lines = start_game() + ["join hesper dee\n"]
     _ = send("ann", "push a 1\n")
     for name in trio { close(name) }
     replies = simulate(only: [], () => tasks.map_index(4, i => send("new-{i}", lines[i])))
@@ -566,33 +509,9 @@ test "captains who come back at once are all awaited, and a stranger is kept out
 const go_aboard: Str = "To go aboard again, type: join SHIP NAME\n"
 const last_game: Str = "That was your last game. A new one is under way.\n"
 
-// From the final chart through the account.
-fn ending_in(text: Str) -> Text {
-  (_, ending) = text.cut_text("\n=== The end ===\n")
-  "\n=== The end ===\n{(ending else panic("the game hasn't ended")).cut_text("Type start").0}"
-}
-
-// ann and bob wreck her. Returns the ending that they're sent.
-fn wreck() -> Text {
-  loop {
-    _ = send("ann", "push k 3\n")
-    told = send("bob", "push l 3\n")
-    if told.contains("=== The end ===") { return ending_in(told) }
-  }
-}
-
-// The same at the quay, while cy is there and rests.
-fn wreck_with_cy() -> Text {
-  for _ in 0..9 {
-    for seat, order in ["push k 3\n", "push l 3\n", "rest\n"] { _ = send(trio[seat], order) }
-  }
-
-  ending_in(receive("ann"))
-}
-
 test "a captain who was cut off at the end can get the ending for 10 minutes" with scenarios {
   with_server(() => {
-    rejoin = start_game_with_keys()[2]
+    rejoin = start_game()[2]
     close("cy")
     rest_for(60, ["ann", "bob"])
     ending = ending_in(receive("ann"))
@@ -611,10 +530,10 @@ test "a captain who was cut off at the end can get the ending for 10 minutes" wi
 
 test "a captain with a place gets the ending too, even if a new game is under way" with scenarios {
   with_server(() => {
-    rejoins = start_game_with_keys()
+    rejoins = start_game()
     close("cy")
-    ending = wreck()
-    newcomer = join_with_key("dee")
+    ending = ending_in(wreck())
+    newcomer = join("hesper", "dee")
     expect send("ann-2", rejoins[0]) == "{help.greeting}ann is back.\n{ending}"
     expect send("dee-2", newcomer) == "{help.greeting}dee is back.\n"
     expect receive("bob").ends_with("ann is back.\ndee is back.\n")
@@ -622,7 +541,7 @@ test "a captain with a place gets the ending too, even if a new game is under wa
     _ = send("ann-2", "start\n")
     told = send("ann-3", rejoins[0])
     expect told.starts_with("{help.greeting}ann is back.\n{ending}{last_game}\n=== Turn 1 ===\n")
-    _ = receive("bob")
+    catch_up(["bob"])
     expect send("cy", rejoins[2]) == "{help.greeting}{ending}{go_aboard}"
     expect send("cy", "rest\n") == "No: join a ship first: join SHIP NAME\n"
     expect receive("bob") == ""
@@ -632,15 +551,15 @@ test "a captain with a place gets the ending too, even if a new game is under wa
 test "a captain whose dead link was given a seat in the next game still gets the ending"
     with scenarios {
   with_server(() => {
-    rejoin = start_game_with_keys()[2]
-    ending = wreck_with_cy()
+    rejoin = start_game()[2]
+    ending = ending_in(wreck(resting: ["cy"]))
     expect ending.contains("She's holed, and settles on the harbor floor after 9 turns.\n")
     expect ending.ends_with(
       "Her port bow smashed into the east wall at 31.3 m/turn: 914% damage.\n"
     )
-    newcomer = join_with_key("di")
+    newcomer = join("hesper", "di")
     _ = send("ann", "start\n")
-    for name in ["bob", "di"] { _ = receive(name) }
+    catch_up(["bob", "di"])
     chart = send("ann", "chart\n")
     expect chart.starts_with("\n=== Turn 1 ===\n")
 
@@ -657,10 +576,10 @@ test "a captain whose dead link was given a seat in the next game still gets the
 
 test "a connection that's already aboard is refused a rejoin, even for the ending" with scenarios {
   with_server(() => {
-    rejoin = start_game_with_keys()[2]
-    ending = wreck_with_cy()
+    rejoin = start_game()[2]
+    ending = ending_in(wreck(resting: ["cy"]))
     expect ending.contains("She's holed, and settles on the harbor floor after 9 turns.\n")
-    for name in trio { _ = receive(name) }
+    catch_up(trio)
     expect send("cy", rejoin) == "No: you've already joined a ship.\n"
     expect receive("ann") == "" and receive("bob") == ""
     expect send("cy-2", rejoin) == "{help.greeting}cy is back.\n{ending}"
@@ -669,13 +588,13 @@ test "a connection that's already aboard is refused a rejoin, even for the endin
 
 test "only a ship's latest ending is kept" with scenarios {
   with_server(() => {
-    first_key = start_game_with_keys()[2]
+    first_key = start_game()[2]
     close("cy")
     _ = wreck()
-    second_key = join_with_key("cy")
+    second_key = join("hesper", "cy")
     _ = send("ann", "start mole\n")
     close("cy")
-    ending = wreck()
+    ending = ending_in(wreck())
     expect send("cy", first_key) == "{help.greeting}{no_seat}"
     expect send("cy", second_key) == "{ending}{go_aboard}"
   })
@@ -683,21 +602,21 @@ test "only a ship's latest ending is kept" with scenarios {
 
 test "a game that all its captains quit is forgotten at once" with scenarios {
   with_server(() => {
-    rejoins = start_game_with_keys()
+    rejoins = start_game()
     for name in trio {
       expect send(name, "quit\n").ends_with("Fair winds.\n")
       close(name)
     }
 
     expect send("ann", rejoins[0]) == "{help.greeting}{no_seat}"
-    gather("hesper", ["ann", "bob", "cy"])
+    gather("hesper", trio)
     expect send("ann", "start\n").ends_with("ann has the radio. Waiting for ann, bob, cy.\n")
   })
 }
 
 test "a game is kept for a captain who dropped, even if he once quit it" with scenarios {
   with_server(() => {
-    rejoin = start_game_with_keys()[2]
+    rejoin = start_game()[2]
     if each(false, true) {
       _ = send("cy", "quit\n")
       close("cy")
@@ -713,8 +632,8 @@ test "a game is kept for a captain who dropped, even if he once quit it" with sc
 
 test "quitting a game doesn't lose the ending of the one before" with scenarios {
   with_server(() => {
-    rejoin = start_game_with_keys()[2]
-    ending = wreck_with_cy()
+    rejoin = start_game()[2]
+    ending = ending_in(wreck(resting: ["cy"]))
     _ = send("ann", "start\n")
     for name in trio { _ = send(name, "quit\n") }
     expect send("dee", "join hesper dee\n").ends_with("Captains: dee.\n")
@@ -729,7 +648,7 @@ test "quitting a game doesn't lose the ending of the one before" with scenarios 
 
 test "a rejoin that races the last quits either keeps the game or finds it gone" with scenarios {
   with_server(() => {
-    rejoin = start_game_with_keys()[2]
+    rejoin = start_game()[2]
     _ = send("cy", "quit\n")
     close("cy")
     lines = ["quit\n", "quit\n", rejoin]
@@ -762,7 +681,7 @@ test "three captains can berth her in every harbor, with 20 turns to spare" with
   turns = pilot.plan(harbor)
   expect turns.size <= 40
   with_server(() => {
-    start_game(harbor)
+    start_game("start {harbor.name}")
     var told = ""
     for orders in turns {
       for seat, name in trio { told = send(name, "{orders[seat].words()}\n") }
@@ -771,13 +690,6 @@ test "three captains can berth her in every harbor, with 20 turns to spare" with
     expect told.contains("All fast! She's berthed after {turns.size} turns, with 0% damage.\n")
     expect told.contains("Not a scratch on her.\n")
   })
-}
-
-// The lines of the first chart in `text`, from its top through the damage.
-fn chart_in(text: Str) -> List<Text> {
-  lines = text.lines().map(line => "{line}")
-  top = lines.find_where(line => line.starts_with("####")) else panic("there's no chart")
-  copy lines[top..top + 26]
 }
 
 test "a bare plot shows its sender alone where she'd drift" with scenarios {
@@ -795,14 +707,14 @@ test "a bare plot shows its sender alone where she'd drift" with scenarios {
     expect send("ann", "chart\n").ends_with("Waiting for ann, bob, cy.\n")
 
     rest_for(6, trio)
-    var marked = chart_in(send("cy", "chart\n"))
+    var marked = chart_in(send("cy", "chart\n"), "Turn 7").lines().map(line => "{line}")
     columns = [18, 21, 24, 27, 30, 33, 36]
     for at, mark in ["+", "1", "2", "3", "4", "5", "6"] {
       edit row = marked[if at == 0 { 6 } else { 7 }]
       row = "{row[..columns[at] - 1]}{mark}{row[columns[at]..]}"
     }
 
-    expect chart_in(told) == marked
+    expect chart_in(told, "Plot from turn 1") == marked.join("\n")
   })
 }
 
@@ -826,7 +738,7 @@ test "a plot follows a typed plan, and sealed orders play no part in it" with sc
 
 test "a bare plot warns a captain of where their sealed order leads" with scenarios {
   with_server(() => {
-    start_game(:mole)
+    start_game("start mole")
     drift = send("bob", "plot\n")
     expect drift.lines()[1] == "Turn 1: rest. Slide 9.4, swing 0.0, heading 120."
     expect not drift.contains("Would scrape")
@@ -890,7 +802,7 @@ test "a sealed order isn't added to a typed plan, or to the next turn's plot" wi
 
 test "after a rejoin, a bare plot has an order that stands, but no discarded one" with scenarios {
   with_server(() => {
-    rejoin = start_game_with_keys()[1]
+    rejoin = start_game()[1]
     _ = send("bob", "push d 2\n")
     close("bob")
     _ = send("bob", rejoin)
@@ -905,8 +817,7 @@ test "after a rejoin, a bare plot has an order that stands, but no discarded one
 
 test "a blind game has no plot of a sealed order" with scenarios {
   with_server(() => {
-    gather("hesper", ["ann", "bob", "cy"])
-    _ = send("ann", "start blind\n")
+    start_game("start blind")
     expect send("bob", "push d 2\n").ends_with("Sealed: push D 2.\n")
     expect send("bob", "plot\n") == "No: this game is blind.\n"
   })
@@ -943,7 +854,7 @@ test "a bare plot that races the last order has its sender's order only in its t
 
 test "a plot that holes her does her no harm" with scenarios {
   with_server(() => {
-    start_game(:mole)
+    start_game("start mole")
     before = send("ann", "chart\n")
     ram = "push k 3, push l 3, push h 3"
     told = send("ann", "plot {ram} then {ram} then rest then push d 1\n")
@@ -1003,7 +914,7 @@ test "a show is refused for its form, then the radio, then tugs, then water" wit
   with_server(() => {
     start_game()
     rest_for(24, trio)
-    for name in trio { _ = receive(name) }
+    catch_up(trio)
     crowded = "show push e 1 then rest, rest, rest, rest\n"
     expect send("bob", "show then\n")
       == "No: type it as: show ORDER, ORDER then ORDER, for up to 6 turns\n"
@@ -1041,7 +952,7 @@ fn push_toward_the_mole() -> Text {
 
 test "a plot and the lookout foretell the very scrape that she gets" with scenarios {
   with_server(() => {
-    start_game(:mole)
+    start_game("start mole")
     expect not send("cy", "chart\n").contains("Lookout")
     scrape = "Her port bow smashed into the mole at 9.4 m/turn: 80% damage.\n"
     turn = "Turn 4: rest. Slide 1.4, swing 6.7 to starboard, heading 120.\n"
@@ -1052,7 +963,7 @@ test "a plot and the lookout foretell the very scrape that she gets" with scenar
     expect not send("cy", "plot\n").contains("Lookout")
 
     rest_for(2, trio)
-    _ = receive("ann")
+    catch_up(["ann"])
     rest_for(1, trio)
     expect receive("ann").contains("Scrape! {scrape}\n=== Turn 5 ===\n")
   })
@@ -1060,7 +971,7 @@ test "a plot and the lookout foretell the very scrape that she gets" with scenar
 
 test "the lookout is on a turn's chart however it's got, and isn't in the ending" with scenarios {
   with_server(() => {
-    rejoins = start_game_with_keys()
+    rejoins = start_game()
     rest_for(18, trio)
     expect not send("ann", "chart\n").contains("Lookout")
     rest_for(1, trio)
@@ -1070,13 +981,13 @@ test "the lookout is on a turn's chart however it's got, and isn't in the ending
     }
 
     close("cy-2")
-    expect not wreck().contains("Lookout")
+    expect not ending_in(wreck()).contains("Lookout")
   })
 }
 
 test "a blind game has no plots and no lookout, even once it's deserted" with scenarios {
   with_server(() => {
-    rejoins = trio.map(name => join_with_key(name))
+    rejoins = gather("hesper", trio)
     opening = "north quay.\nThis game is blind: no plots and no lookout.\n\n=== Turn 1 ===\n"
     for told in [send("ann", "start mole blind\n"), receive("bob"), receive("cy")] {
       expect told.contains(opening)
@@ -1093,7 +1004,7 @@ test "a blind game has no plots and no lookout, even once it's deserted" with sc
 
     expect send("ann", "plot then\n").starts_with("No: type it as: plot ORDER")
     for seat in 1..3 { _ = send(trio[seat], rejoins[seat]) }
-    _ = receive("bob")
+    catch_up(["bob"])
     expect send("bob", "show\n") == "No: this game is blind.\n"
 
     while not receive("ann").contains("=== The end ===") { rest_for(1, trio) }
@@ -1107,8 +1018,7 @@ test "an overhang is on a turn's chart, blind or not, and on a plot's" with scen
   turns = pilot.plan(:quay)
   is_blind = each(false, true)
   with_server(() => {
-    gather("hesper", ["ann", "bob", "cy"])
-    _ = send("ann", if is_blind { "start blind\n" } else { "start\n" })
+    start_game(if is_blind { "start blind" } else { "start" })
     var charts = "", plots = ""
     typed = turns.map(orders => orders.map(order => order.words()).join(", "))
     for at, orders in turns {
