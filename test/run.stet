@@ -14,6 +14,45 @@ fn read_through(client: net.Conn, marker: Str) -> Text {
   bytes.utf8_lossy()
 }
 
+// Returns once the server has closed its end too.
+fn hang_up(client: net.Conn) {
+  Net.shutdown(client)
+  while client.next() is not none {}
+}
+
+fn expect_reply(port: net.Port, line: Str, reply: Str) {
+  client = net.connect("127.0.0.1", port)
+  client.add("{line}quit\n".bytes)
+  _ = read_through(client, reply)
+}
+
+fn expect_plots(told: Str, count: Int) {
+  if told.count("\nTurn 6: push K 3, pull K 3") != count { panic("a plot is missing") }
+}
+
+// The captains are c0, c1 and so on. `last_rejoin` is the line that the last can rejoin with.
+type Crew { clients: List<net.Conn>, last_rejoin: Text }
+
+fn join_crew(port: net.Port, ship: Str, size: Int) -> Crew {
+  var clients = List<net.Conn>(), told = ""
+  for captain in 0..size {
+    client = net.connect("127.0.0.1", port)
+    client.add("join {ship} c{captain}\n".bytes)
+    told = read_through(client, "c{captain} joins")
+    clients.push(client)
+  }
+
+  (_, advice) = told.cut_text("connect again and type: ")
+  Crew { clients, last_rejoin: "{(advice else panic("no key was given")).lines()[0]}\n" }
+}
+
+fn start_full_crew(port: net.Port, ship: Str) -> List<net.Conn> {
+  crew = join_crew(port, ship, 5)
+  crew.clients[0].add("start dock\n".bytes)
+  for client in crew.clients { _ = read_through(client, "c0 has the radio.") }
+  crew.clients
+}
+
 fn send_long_lines(port: net.Port) {
   client = net.connect("127.0.0.1", port)
   longest = "a".repeat(996)
@@ -29,13 +68,9 @@ fn send_long_lines(port: net.Port) {
 fn play_longest_games(port: net.Port) {
   var clients = List<net.Conn>()
   for ship in 0..60 {
-    for captain in 0..5 {
-      client = net.connect("127.0.0.1", port)
-      client.add("join ship-{ship} c{captain}\n".bytes)
-      _ = read_through(client, "c{captain} joins")
-      if captain == 4 { client.add("start mole\n".bytes) }
-      clients.push(client)
-    }
+    crew = join_crew(port, "ship-{ship}", 5)
+    crew.clients[4].add("start mole\n".bytes)
+    clients.append(take crew.clients)
   }
 
   orders = ["push k 3\n", "pull k 3\n", "push l 1\n", "pull l 1\n", "rest\n"]
@@ -45,20 +80,6 @@ fn play_longest_games(port: net.Port) {
   }
 
   for client in clients { _ = read_through(client, "she's aground after 60 turns.") }
-}
-
-fn start_full_crew(port: net.Port, ship: Str) -> List<net.Conn> {
-  var clients = List<net.Conn>()
-  for captain in 0..5 {
-    client = net.connect("127.0.0.1", port)
-    client.add("join {ship} c{captain}\n".bytes)
-    _ = read_through(client, "c{captain} joins")
-    clients.push(client)
-  }
-
-  clients[0].add("start dock\n".bytes)
-  for client in clients { _ = read_through(client, "c0 has the radio.") }
-  clients
 }
 
 // A full crew each ask for 50 plots of the longest plan at once, and then it's shown 50 times.
@@ -90,43 +111,29 @@ fn plot_sealed_orders(port: net.Port) {
   }
 }
 
-fn expect_plots(told: Str, count: Int) {
-  if told.count("\nTurn 6: push K 3, pull K 3") != count { panic("a plot is missing") }
+// Three captains start a game, and hang up. Returns the line that c2 can rejoin with.
+fn desert_ship(port: net.Port, ship: Str) -> Text {
+  crew = join_crew(port, ship, 3)
+  crew.clients[0].add("start\n".bytes)
+  for client in crew.clients { hang_up(client) }
+  crew.last_rejoin
 }
 
-// Three captains start a game, and each sends `last_words` and hangs up. Returns the line that one
-// of them can rejoin with.
-fn desert_ship(port: net.Port, ship: Str, last_words: Str = "") -> Text {
-  var clients = List<net.Conn>(), told = ""
-  for captain in 0..3 {
-    client = net.connect("127.0.0.1", port)
-    client.add("join {ship} c{captain}\n".bytes)
-    told = read_through(client, "c{captain} joins")
-    clients.push(client)
+// Three captains start a game, and all quit.
+fn give_up_game(port: net.Port, ship: Str) {
+  crew = join_crew(port, ship, 3)
+  crew.clients[0].add("start\n".bytes)
+  for client in crew.clients {
+    client.add("quit\n".bytes)
+    hang_up(client)
   }
-
-  clients[0].add("start\n".bytes)
-  for client in clients {
-    client.add(last_words.bytes)
-    Net.shutdown(client)
-    while client.next() is not none {}
-  }
-
-  (_, advice) = told.cut_text("connect again and type: ")
-  "{(advice else panic("no key was given")).lines()[0]}\n"
-}
-
-fn expect_reply(port: net.Port, line: Str, reply: Str) {
-  client = net.connect("127.0.0.1", port)
-  client.add("{line}quit\n".bytes)
-  _ = read_through(client, reply)
 }
 
 fn desert_too_many_ships(port: net.Port) {
   rejoins = List.filled_by(1001, ship => desert_ship(port, "deserted-{ship}"))
 
   // A game that all have quit leaves its name free, and takes no kept game's place.
-  for _ in 0..2 { _ = desert_ship(port, "given-up", "quit\n") }
+  for _ in 0..2 { give_up_game(port, "given-up") }
   expect_reply(port, rejoins[0], "No: no seat on that ship is being held for that key.\n")
   expect_reply(port, rejoins[1], "c0 has the radio. Waiting for c2.\n")
 }
