@@ -1,5 +1,5 @@
 import ./tug { Order }
-import ./voyage { near_berth, voyage_at }
+import ./voyage { adrift, near_berth, voyage_at }
 
 test "the opening chart" {
   expect draw(Voyage(:quay)) == """
@@ -34,8 +34,7 @@ test "the opening chart" {
 }
 
 test "the figures give the swing, and the spots with no water" {
-  var voyage = Voyage(:mole)
-  for _ in 0..4 { voyage.play([]) }
+  var voyage = adrift(:mole, 4)
   voyage.play([:work(:push, :d, 1)])
   expect figures(voyage).contains("Swing  1.2 deg/turn to starboard, heading 121\n")
   expect figures(voyage).ends_with("55 turns of tide left\nNo water for a tug at D.\n")
@@ -78,20 +77,20 @@ fn remarks(voyage: Voyage) -> List<Text> {
 
 test "the figures say how far she overhangs each edge of the berth" {
   north = "She overhangs the berth by 2.0 m to the north."
-  expect remarks(near_berth(:quay, meters(0, 8), 90)) == [north]
-  expect draw(near_berth(:quay, meters(-13, 8), 90))
+  expect remarks(near_berth(:quay, meters(0, 8), 0)) == [north]
+  expect draw(near_berth(:quay, meters(-13, 8), 0))
     .ends_with("at G H I J.\n{north}\nShe overhangs the berth by 1.0 m to the west.\n")
-  expect remarks(near_berth(:quay, Vector { y: 6010 }, 90))
+  expect remarks(near_berth(:quay, Vector { y: 6010 }, 0))
     == ["She overhangs the berth by 0.1 m to the north."]
-  expect remarks(near_berth(:quay, meters(0, 4), 85))
+  expect remarks(near_berth(:quay, meters(0, 4), 5))
     == ["She overhangs the berth by 1.5 m to the north."]
 }
 
 test "they give no overhang if her middle is outside the berth, or the game is over" {
-  expect remarks(near_berth(:quay, meters(0, 17), 90)) == []
-  berthed = near_berth(:quay, meters(0, 5), 90)
+  expect remarks(near_berth(:quay, meters(0, 17), 0)) == []
+  berthed = near_berth(:quay, meters(0, 5), 0)
   expect berthed.outcome() == :berthed and remarks(berthed) == []
-  expect remarks(near_berth(:quay, meters(0, 8), 90, turns_played: 60)) == []
+  expect remarks(near_berth(:quay, meters(0, 8), 0, turns_played: 60)) == []
 }
 
 test "they say when she's in the berth, but too fast to be made fast" {
@@ -103,17 +102,18 @@ test "they say when she's in the berth, but too fast to be made fast" {
 }
 
 // A plain model of how far she's over each edge, in millimeters. It doesn't use her corners.
-fn model_overhangs(harbor: Harbor, offset: Vector, heading: Int) -> List<(Text, F64)> {
+fn model_overhangs(harbor: Harbor, offset: Vector, degrees_from_east: Int) -> List<(Text, F64)> {
   (half_across, half_up) = if harbor is :dock { (20_000.0, 48_000.0) } else { (52_000.0, 16_000.0) }
-  (sin, cos) = (F64(heading).to_radians().sin().abs(), F64(heading).to_radians().cos().abs())
-  across = 40_000.0 * sin + 10_000.0 * cos - half_across
-  up = 40_000.0 * cos + 10_000.0 * sin - half_up
+  angle = F64(degrees_from_east).to_radians()
+  (sin, cos) = (angle.sin().abs(), angle.cos().abs())
+  across = 40_000.0 * cos + 10_000.0 * sin - half_across
+  up = 40_000.0 * sin + 10_000.0 * cos - half_up
   (x, y) = (F64(offset.x), F64(offset.y))
   [("north", up + y), ("east", across + x), ("south", up - y), ("west", across - x)]
 }
 
-fn expect_overhangs_are_explained(harbor: Harbor, offset: Vector, heading: Int) {
-  voyage = near_berth(harbor, offset, heading)
+fn expect_overhangs_are_explained(harbor: Harbor, offset: Vector, degrees_from_east: Int) {
+  voyage = near_berth(harbor, offset, degrees_from_east)
   var lines = remarks(voyage)
   if not harbor.berth().contains(voyage.ship.position) {
     expect lines == []
@@ -124,7 +124,7 @@ fn expect_overhangs_are_explained(harbor: Harbor, offset: Vector, heading: Int) 
   expect lines.is_empty() == (voyage.outcome() == :berthed)
 
   // Her corners are rounded, by less than 2 mm.
-  for (edge, exact) in model_overhangs(harbor, offset, heading) {
+  for (edge, exact) in model_overhangs(harbor, offset, degrees_from_east) {
     if lines.first() is some(line) and line.strip_suffix(" m to the {edge}.") is some(start) {
       shown = start.trim_prefix("She overhangs the berth by ").to_float() else panic("no distance")
       expect shown > 0.0 and exact - 2.0 < shown * 1000.0 < exact + 102.0
@@ -141,8 +141,9 @@ test "all over each berth, the overhangs are the model's, in order" {
   harbor = each(Harbor.all)
   for x in -54_000..54_000 by 2_731 {
     for y in -50_000..50_000 by 1_913 {
-      for heading in [x + y, (x + y) * 90 + y % 7] {
-        expect_overhangs_are_explained(harbor, Vector { x, y }, heading.floor_mod(360))
+      // She lies at any angle, and then nearly square to the berth.
+      for degrees in [90 - x - y, (1 - x - y) * 90 - y % 7] {
+        expect_overhangs_are_explained(harbor, Vector { x, y }, degrees.floor_mod(360))
       }
     }
   }
@@ -151,5 +152,5 @@ test "all over each berth, the overhangs are the model's, in order" {
 test "a millimeter's overhang is explained, and so is one with her middle on the edge" {
   edge = each(meters(0, 6), meters(12, 0), meters(-12, 0), meters(0, 16), meters(52, 0))
   nudge = each(-1..=1)
-  expect_overhangs_are_explained(:quay, edge.plus(Vector { x: nudge, y: nudge }), each(90, 270))
+  expect_overhangs_are_explained(:quay, edge.plus(Vector { x: nudge, y: nudge }), each(0, 180))
 }

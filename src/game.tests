@@ -1,5 +1,3 @@
-import ./tug { Spot }
-
 fn Game.rest_all(edit self) {
   for seat in 0..@seats.size {
     if @is_awaited(seat) { @seal(seat, :rest) }

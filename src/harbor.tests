@@ -1,9 +1,9 @@
 import ./geometry { direction, from_degrees }
 
-fn hull_at(x: Int, y: Int, degrees: Int) -> Rect {
+fn hull_at(x: Int, y: Int, degrees_from_east: Int) -> Rect {
   Rect {
     center: meters(x, y),
-    facing: direction(from_degrees(degrees)),
+    facing: direction(from_degrees(degrees_from_east)),
     half_length: 40 * meter,
     half_width: 10 * meter,
   }
@@ -37,9 +37,9 @@ const waters: List<(F64, F64, F64, F64)> = [
 ]
 
 // A plain model of a tug's corners, in meters. It uses none of geometry.stet.
-fn model_corners(x: Int, y: Int, degrees: Int, spot: Spot) -> List<(F64, F64)> {
+fn model_corners(x: Int, y: Int, degrees_from_east: Int, spot: Spot) -> List<(F64, F64)> {
   (aft, fore, starboard, port) = waters[Int(spot)]
-  angle = F64(degrees).to_radians()
+  angle = F64(degrees_from_east).to_radians()
   [(fore, port), (aft, port), (aft, starboard), (fore, starboard)].map(
     ((ahead, to_port)) => (
       F64(x) + ahead * angle.cos() - to_port * angle.sin(),
@@ -49,10 +49,10 @@ fn model_corners(x: Int, y: Int, degrees: Int, spot: Spot) -> List<(F64, F64)> {
 }
 
 test "every spot's water is where the model has it, at every heading" {
-  for degrees in -360..=360 {
+  for degrees_from_east in -360..=360 {
     for spot in Spot.all {
-      corners = tug_position(hull_at(130, 70, degrees), spot).corners()
-      for at, (x, y) in model_corners(130, 70, degrees, spot) {
+      corners = tug_position(hull_at(130, 70, degrees_from_east), spot).corners()
+      for at, (x, y) in model_corners(130, 70, degrees_from_east, spot) {
         expect (F64(corners[at].x) - x * 1000.0).abs() < 3.0
         expect (F64(corners[at].y) - y * 1000.0).abs() < 3.0
       }
@@ -91,10 +91,10 @@ test "all over each harbor, a spot is refused just when its tug would touch land
   harbor = each(Harbor.all)
   for x in 20..300 by 17 {
     for y in 20..160 by 11 {
-      degrees = x * 7 + y * 13
+      degrees_from_east = x * 7 + y * 13
       for spot in Spot.all {
-        corners = model_corners(x, y, degrees, spot)
-        if harbor.has_water(hull_at(x, y, degrees), spot) {
+        corners = model_corners(x, y, degrees_from_east, spot)
+        if harbor.has_water(hull_at(x, y, degrees_from_east), spot) {
           expect not touches_land(harbor, corners, -0.003)
         } else {
           expect touches_land(harbor, corners, 0.053)

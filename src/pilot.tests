@@ -4,8 +4,8 @@ import ./harbor { Harbor }
 import ./tug { Action, Effort, Order, Spot, combined }
 import ./voyage { Voyage }
 
-// In meters, and degrees counterclockwise from east.
-data Waypoint { x: Int, y: Int, degrees: Int }
+// `x` and `y` are in meters.
+data Waypoint { x: Int, y: Int, degrees_from_east: Int }
 
 fn route(harbor: Harbor) -> List<Waypoint> {
   points: List<(Int, Int, Int)> = match harbor {
@@ -14,7 +14,7 @@ fn route(harbor: Harbor) -> List<Waypoint> {
     :dock => [(228, 60, 90), (228, 120, 90)]
   }
 
-  points.map(((x, y, degrees)) => Waypoint { x, y, degrees })
+  points.map(((x, y, degrees_from_east)) => Waypoint { x, y, degrees_from_east })
 }
 
 // Returns the orders of each turn, until the voyage ends.
@@ -33,7 +33,7 @@ pub fn plan(harbor: Harbor) -> List<List<Order>> {
 
 fn has_reached(voyage: Voyage, to: Waypoint) -> Bool {
   meters(to.x, to.y).minus(voyage.ship.position).length() < 15 * meter
-    and (from_degrees(to.degrees) - voyage.ship.heading).abs() < from_degrees(10)
+    and (from_degrees(to.degrees_from_east) - voyage.ship.heading).abs() < from_degrees(10)
 }
 
 // Aims to cover a quarter of what's left in the next turn, within a speed limit.
@@ -42,7 +42,8 @@ fn wanted_effort(voyage: Voyage, to: Waypoint) -> Effort {
   offset = meters(to.x, to.y).minus(ship.position)
   velocity: Vector = offset.scaled(12 * meter, max(offset.length(), 48 * meter))
   gain = velocity.minus(ship.velocity).into_frame(ship.hull().facing)
-  spin = ((from_degrees(to.degrees) - ship.heading) / 4).clamp(from_degrees(-10), from_degrees(10))
+  angle = from_degrees(to.degrees_from_east) - ship.heading
+  spin = (angle / 4).clamp(from_degrees(-10), from_degrees(10))
   Effort { ahead: gain.x / 500, to_port: gain.y / 500, swing: (spin - ship.spin) / 88 }
 }
 

@@ -1,12 +1,7 @@
 import ./harbor { Harbor }
 import ./pilot
 import ./tug { Spot }
-
-fn adrift(harbor: Harbor, turns: Int) -> Voyage {
-  var voyage = Voyage(harbor)
-  for _ in 0..turns { voyage.play([]) }
-  voyage
-}
+import ./voyage { adrift }
 
 const brake: List<Order> = [:work(:push, :e, 1), :work(:push, :f, 1)]
 

@@ -1,8 +1,10 @@
 import ./geometry { to_degrees }
 import ./tug { Order, combined }
 
-fn ship_at(x: Int, y: Int, degrees: Int, velocity: Vector = Vector {}) -> Ship {
-  Ship { position: meters(x, y), heading: from_degrees(degrees), velocity }
+// Tests place her by degrees counterclockwise from east, as the code does. So 0 is what the chart
+// calls heading 090, and 90 is its 000.
+pub fn ship_at(x: Int, y: Int, degrees_from_east: Int, velocity: Vector = Vector {}) -> Ship {
+  Ship { position: meters(x, y), heading: from_degrees(degrees_from_east), velocity }
 }
 
 // Twice her kinetic energy, divided by her mass.
@@ -61,13 +63,13 @@ type Pace = Int where -14 <= it <= 14  // Any faster, and she could reach a pier
 // The model is in meters and radians, and adds up the tugs one by one. The code rounds each of a
 // turn's 50 steps, by up to 1 mm and 0.00001 radians.
 test "in open water, she moves as a plain model says" (
-  degrees: Degrees,
+  degrees_from_east: Degrees,
   east: Pace,
   north: Pace,
   swing: Pace,
   orders: [Order; 5],
 ) {
-  heading = F64(degrees).to_radians()
+  heading = F64(degrees_from_east).to_radians()
   var x_speed = F64(east), y_speed = F64(north), spin = F64(swing).to_radians()
   for order in orders {
     :work(action, spot, power) = order else continue
@@ -78,7 +80,8 @@ test "in open water, she moves as a plain model says" (
     spin += gain * (ahead * leftward - to_port * forward) * 12.0 / (80.0 * 80.0 + 20.0 * 20.0)
   }
 
-  var ship = Ship { ..ship_at(236, 88, degrees, meters(east, north)), spin: from_degrees(swing) }
+  var ship = ship_at(236, 88, degrees_from_east, meters(east, north))
+  ship.spin = from_degrees(swing)
   expect ship.sail(:quay, combined(orders)) == []
   expect (F64(ship.position.x) / 1000.0 - (236.0 + x_speed)).abs() < 0.052
   expect (F64(ship.position.y) / 1000.0 - (88.0 + y_speed)).abs() < 0.052

@@ -1,23 +1,34 @@
 import ./geometry { meters }
+import ./ship { ship_at }
 import ./tug { Power }
 
+// At the quay, with her middle at `x` and `y`, which are in meters.
 pub fn voyage_at(
   x: Int,
   y: Int,
-  degrees: Int,
+  degrees_from_east: Int,
   velocity: Vector = Vector {},
   spin: Int = 0,
 ) -> Voyage {
-  Voyage {
-    harbor: :quay,
-    ship: Ship { position: meters(x, y), heading: from_degrees(degrees), velocity, spin },
-  }
+  Voyage { harbor: :quay, ship: Ship { ..ship_at(x, y, degrees_from_east, velocity), spin } }
 }
 
-// She's at rest. `offset` is from the berth's middle to hers, and `heading` is by the compass.
-pub fn near_berth(harbor: Harbor, offset: Vector, heading: Int, turns_played: Int = 0) -> Voyage {
+// She's at rest, and `offset` is from the berth's middle to hers.
+pub fn near_berth(
+  harbor: Harbor,
+  offset: Vector,
+  degrees_from_east: Int,
+  turns_played: Int = 0,
+) -> Voyage {
   position = harbor.berth().center.plus(offset)
-  Voyage { harbor, ship: Ship { position, heading: from_degrees(90 - heading) }, turns_played }
+  Voyage { harbor, ship: Ship { position, heading: from_degrees(degrees_from_east) }, turns_played }
+}
+
+// She has come in, and all have rested for that many turns.
+pub fn adrift(harbor: Harbor, turns: Int) -> Voyage {
+  var voyage = Voyage(harbor)
+  for _ in 0..turns { voyage.play([]) }
+  voyage
 }
 
 test "she's berthed only when all of her is in the berth, and nearly still" {
