@@ -64,7 +64,6 @@ fn figures(voyage: Voyage) -> Text {
   ship = voyage.ship
   hull = ship.hull()
   berth = voyage.harbor.berth()
-  berth_headings = if berth.half_length > berth.half_width { "090 or 270" } else { "000 or 180" }
   slide = ship.velocity.into_frame(hull.facing)
   tide = (turns_of_tide - voyage.turns_played).with_noun("turn", "turns")
   dry_spots = Spot.all.filter(spot => not voyage.harbor.has_water(hull, spot))
@@ -72,7 +71,7 @@ fn figures(voyage: Voyage) -> Text {
   var text = """
     Slide  {tenths(ship.velocity.length())} m/turn: {relative(slide)}
     Swing  {swing_and_heading(ship, " deg/turn")}
-    Berth  {relative(hull.to_local(berth.center), " m")}, lying {berth_headings}
+    Berth  {relative(hull.to_local(berth.center), " m")}, lying {headings_in(berth)}
     Damage {voyage.damage()}%, with {tide} of tide left
 
     """
@@ -85,6 +84,12 @@ fn figures(voyage: Voyage) -> Text {
   }
 
   text
+}
+
+// She lies along the berth's longer side. Every berth faces east, so its length runs east and west,
+// and the dock's is less than its width.
+fn headings_in(berth: Rect) -> Str {
+  if berth.half_length > berth.half_width { "090 or 270" } else { "000 or 180" }
 }
 
 fn why_not_berthed(voyage: Voyage) -> Text {

@@ -56,6 +56,7 @@ test "the chart has a letter for just the spots with water" (harbor: Harbor, pla
   }
 }
 
+expect figures(Voyage(:dock)).contains(", lying 000 or 180\n")
 expect tenths(-1999) == "1.9"
 expect relative(Vector { x: -2500, y: 400 }, " m") == "2.5 m astern, 0.4 m to port"
 expect relative(Vector { x: -20, y: -100 }) == "0.0 ahead, 0.1 to starboard"

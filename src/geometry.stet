@@ -45,7 +45,8 @@ pub fn nearest(number: F64) -> Int { number.round().to_int() else panic("out of 
 // A rectangle at any angle, edges included. Its length lies along the direction `facing`.
 pub data Rect { center: Vector, facing: Vector, half_length: Size, half_width: Size }
 
-// The rectangle with these edges, which are in meters.
+// The rectangle with these edges, which are in meters. It faces east, so its length runs east and
+// west, even if that's its shorter side.
 pub fn upright(west: Int, south: Int, east: Int, north: Int) -> Rect {
   Rect {
     center: meters(west + east, south + north).scaled(1, 2),

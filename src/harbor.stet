@@ -43,6 +43,7 @@ pub fn Harbor.piers(self) -> [Pier] {
   }
 }
 
+// Each is `upright`, which `Voyage.overhang` and the chart's figures rely on.
 pub table Harbor.berth(self) -> Rect {
   :quay => upright(184, 8, 288, 40)
   :mole => upright(188, 136, 292, 168)

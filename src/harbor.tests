@@ -128,3 +128,7 @@ test "each berth is open water" {
   inside = Rect { ..berth, half_length: berth.half_length - 1, half_width: berth.half_width - 1 }
   expect harbor.obstacle(inside) is none
 }
+
+test "each berth faces east, even the dock's" {
+  expect each(Harbor.all).berth().facing == direction(0)
+}

@@ -139,6 +139,7 @@ pub fn Voyage.is_in_berth(self) -> Bool {
 
 // How far her farthest corner is beyond that edge of the berth. It's negative if she's short of it.
 pub fn Voyage.overhang(self, edge: Edge) -> Int {
+  // A berth faces east whichever way she's to lie in it, so its length runs east and west.
   berth = @harbor.berth()
   distances = @ship.hull().corners().map(corner => {
     offset = corner.minus(berth.center)
