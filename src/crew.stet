@@ -7,7 +7,7 @@ import sha256
 import ./command { Command, Name }
 import ./game { Departure, Game, max_captains, only_order_changes, only_presence_changes }
 import ./harbor { Harbor }
-import ./plot { Plan, all_rest }
+import ./plot { Plan }
 import ./refusal { Refusal }
 import ./report
 import ./tug { Order }
@@ -355,7 +355,7 @@ pub fn Crew.plot(self, client: ClientId, plan: Plan) -> List<Notice> fails Refus
   }
 
   claim if @game is some(game) and not game.is_blind {
-    if plan == all_rest or (plan is [[order]] and game.voyage.allows(order)) { succeeds }
+    if plan.is_empty() or (plan is [[order]] and game.voyage.allows(order)) { succeeds }
   }
 
   game = @game_to_plot()
@@ -370,7 +370,7 @@ pub fn Crew.plot_own_order(self, client: ClientId) -> List<Notice> fails Refusal
     if game.sealed_orders()[@seat_of(client)] is some(order) {
       result == [Notice { to: client, text: report.plotted(game.plot([[order]])) }]
     } else {
-      result == [Notice { to: client, text: report.plotted(game.plot(all_rest)) }]
+      result == [Notice { to: client, text: report.plotted(game.plot([])) }]
     }
   }
 

@@ -1,5 +1,6 @@
 // Nobody learns another captain's order or key, whatever the players do.
 import ./party { CrewSize, Party, Player, Step, Turns }
+import ./plot { all_rest }
 import ./tug { Spot }
 
 // In one world I give `mine`, and rest if it's refused. In the other I rest, and then try to change
